@@ -1,0 +1,14 @@
+// The routes for accounts. Designers and the engineers who review their logs have the same kind.
+import server/http { Anyone, NoLimit, Request }
+import server/members
+import server/verbs { Verbs }
+import ./database { accounts }
+
+pub fn add_routes(edit router: http.Router<Text>) {
+  // The library limits sign-ups and wrong passwords itself.
+  router.with(members.slow, group => {
+    group.write("POST /signup", (_: Anyone<NoLimit>, request: Request) => {
+      members.sign_up_by_name(request, accounts)
+    })
+  })
+}
