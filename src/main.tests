@@ -23,3 +23,19 @@ test "a name can be signed up only once" {
     expect anonymous().post("/signup", credentials("bo", "short")).status() == 400
   })
 }
+
+fn sign_up(name: Str) -> TestClient {
+  as_user(name).with_login(anonymous().post("/signup", credentials(name)))
+}
+
+test "logging in takes the password, and logging out ends just that session" {
+  with_server(() => {
+    first = sign_up("ann")
+    expect anonymous().post("/login", credentials("ann", "wrong horse")).status() == 401
+
+    second = as_user("ann").with_login(anonymous().post("/login", credentials("ann")))
+    expect second.post("/logout", "").status() == 204
+    expect second.post("/logout", "").status() == 401
+    expect first.post("/logout", "").status() == 204
+  })
+}
