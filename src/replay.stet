@@ -1,0 +1,101 @@
+// Replays one hop of a path. A channel's counts depend only on its own events, so each hop is
+// replayed by itself.
+import ./channel { Action, BufferSize, Channel, EventNumber }
+
+// `logged_held` is the sender's own counter just after the event, if the log has it.
+pub data Event { number: EventNumber, action: Action, logged_held: Int? = none }
+
+// An event after which the sender's counter and the credits in flight didn't add up.
+pub data Imbalance { event: EventNumber, logged_held: Int, in_flight: Size }
+
+pub data Outcome { channel: Channel, first_imbalance: Imbalance?, refused: List<Event> }
+
+pub fn replay(buffer: BufferSize, events: [Event]) -> Outcome {
+  claim result.channel.buffer == buffer
+  claim result.channel.in_flight.size == in_flight_after(buffer, events)
+  claim result.refused == refused_among(buffer, events)
+  claim is_first_imbalance(result.first_imbalance, buffer, events)
+
+  // No credit comes from nowhere, or vanishes.
+  claim result.channel.in_flight.size == net_sends(events) - net_sends(result.refused)
+
+  var channel = Channel(buffer), first_imbalance: Imbalance? = none, refused = List<Event>()
+  for at, event in events {
+    invariant channel.buffer == buffer
+    invariant channel.in_flight.size == in_flight_after(buffer, events[..at])
+    invariant refused == refused_among(buffer, events[..at])
+    invariant is_first_imbalance(first_imbalance, buffer, events[..at])
+    invariant channel.in_flight.size == net_sends(events[..at]) - net_sends(refused)
+
+    if not channel.apply(event.action, event.number) { refused.push(event) }
+
+    // The replay keeps its own count, so that one bad counter doesn't spoil the rest of the log.
+    if first_imbalance is none and event.logged_held is some(held) and held != channel.held {
+      first_imbalance = Imbalance {
+        event: event.number,
+        logged_held: held,
+        in_flight: channel.in_flight.size,
+      }
+    }
+  }
+
+  Outcome { channel, first_imbalance, refused }
+}
+
+// ## The rules, in the spec's terms
+
+spec fn is_refused(action: Action, buffer: Int, in_flight: Int) -> Bool {
+  match action {
+    :send => buffer - in_flight - 1 < 0
+    :return_credit => in_flight - 1 < 0
+    :wait_on(_) => in_flight == 0
+  }
+}
+
+spec fn credits_spent(action: Action) -> Int {
+  match action {
+    :send => 1
+    :return_credit => -1
+    :wait_on(_) => 0
+  }
+}
+
+spec fn net_sends(events: [Event]) -> Int { events.sum(event => credits_spent(event.action)) }
+
+spec fn in_flight_after(buffer: Int, events: [Event]) -> Int {
+  last = events.last() else return 0
+  before = in_flight_after(buffer, events[..events.size - 1])
+  if is_refused(last.action, buffer, before) { before } else { before + credits_spent(last.action) }
+}
+
+spec fn refused_among(buffer: Int, events: [Event]) -> [Event] {
+  last = events.last() else return []
+  earlier = events[..events.size - 1]
+  refused = refused_among(buffer, earlier)
+  if is_refused(last.action, buffer, in_flight_after(buffer, earlier)) {
+    refused + [last]
+  } else {
+    refused
+  }
+}
+
+// Whether the sender's counter and the credits in flight add up to the buffer after each event.
+spec fn always_balances(buffer: Int, events: [Event]) -> Bool {
+  last = events.last() else return true
+  if last.logged_held is some(held) and held + in_flight_after(buffer, events) != buffer {
+    return false
+  }
+
+  always_balances(buffer, events[..events.size - 1])
+}
+
+spec fn is_first_imbalance(flagged: Imbalance?, buffer: Int, events: [Event]) -> Bool {
+  imbalance = flagged else return always_balances(buffer, events)
+  any at in 0..events.size {
+    always_balances(buffer, events[..at])
+      and events[at].number == imbalance.event
+      and events[at].logged_held == imbalance.logged_held
+      and in_flight_after(buffer, events[..at + 1]) == imbalance.in_flight
+      and imbalance.logged_held + imbalance.in_flight != buffer
+  }
+}
