@@ -1,0 +1,35 @@
+// Builds logs for tests from a short notation.
+import ./trace { Declared, EventKind, Logged, Trace }
+
+// A ring of three channels with one credit each, a to b to c and back to a, and a spur of two
+// credits that leaves the ring where a ends.
+pub fn ring() -> List<Declared> {
+  [
+    Declared { name: "a", from: "n0", to: "n1", buffer: 1 },
+    Declared { name: "b", from: "n1", to: "n2", buffer: 1 },
+    Declared { name: "c", from: "n2", to: "n0", buffer: 1 },
+    Declared { name: "spur", from: "n1", to: "n3", buffer: 2 },
+  ]
+}
+
+pub const deadlock: Str = "a send, b send, c send, b wait c, c wait a, a wait b"
+
+// Reads events such as "a send, a wait b, a return 1", where a number is the logged `held`.
+pub fn on_ring(events: Str, revision: Str = "r1", design: Str = "ring") -> Trace {
+  logged = events.split(',').filter(event => not event.is_blank()).map(event => read_event(event))
+  Trace { design, revision, channels: ring(), events: logged }
+}
+
+fn read_event(text: Str) -> Logged {
+  words = text.words().list()
+  event = if words[1] == "return" { EventKind.return_credit } else {
+    EventKind.from_name(words[1]) else panic("that's no event")
+  }
+
+  var logged = Logged { channel: words[0], event }
+  for word in words[2..] {
+    if word.to_int() is some(held) { logged.held = held } else { logged.on = word }
+  }
+
+  logged
+}

@@ -1,0 +1,72 @@
+// The log that a designer uploads, and how its events are sorted into hops.
+import error
+import json { Json }
+import ./channel { Action, BufferSize, EventNumber }
+import ./replay { Event }
+
+// This bounds a log's findings too, so that they can be compared and exported in one reply.
+pub const max_channels = 5_000
+
+pub type Name = Text
+  where 1 <= it.size <= 100 and not it.bytes.any(byte => byte < ' '),
+    "must be 1 to 100 bytes, with no control characters"
+
+// A channel is one hop of a path, from a sender's node to a receiver's.
+pub data Declared is Json { name: Name, from: Name, to: Name, buffer: BufferSize }
+
+pub type EventKind = send | return_credit | wait
+pub EventKind is Json { return_credit as "return" }
+
+pub data Logged is Json { channel: Name, event: EventKind, on: Name? = none, held: Int? = none }
+
+pub data Trace is Json {
+  design: Name,
+  revision: Name,
+  channels: List<Declared>,
+  events: List<Logged>,
+}
+
+pub data Hop { declared: Declared, events: List<Event> }
+
+// Returns each channel's events, in the log's order. Fails with 400 if the log contradicts its own
+// list of channels.
+pub fn Trace.hops(self) -> Map<Text, Hop> {
+  error.check(1 <= @channels.size <= max_channels, "a log needs 1 to {max_channels} channels")
+
+  var hops = Map<Text, Hop>()
+  for at, declared in @channels {
+    error.check(not hops.has(declared.name), "channel {at + 1} has the name of an earlier one")
+    hops[declared.name] = Hop { declared, events: [] }
+  }
+
+  for at, logged in @events {
+    number = at + 1
+    hop = hops.get(logged.channel)
+      else fail error.bad_request("event {number} is on a channel that isn't declared")
+    action = logged.action(number, hop.declared, hops)
+    hops[logged.channel].events.push(Event { number, action, logged_held: logged.held })
+  }
+
+  hops
+}
+
+fn Logged.action(self, number: EventNumber, own: Declared, hops: Map<Text, Hop>) -> Action {
+  if @event is not :wait and @on is not none {
+    fail error.bad_request("event {number} has an \"on\", but isn't a wait")
+  }
+
+  match @event {
+    :send => :send
+    :return_credit => :return_credit
+    :wait => {
+      on = @on else fail error.bad_request("event {number} is a wait, but has no \"on\"")
+      next = hops.get(on)
+        else fail error.bad_request("event {number} waits on a channel that isn't declared")
+      if next.declared.from != own.to {
+        fail error.bad_request("event {number} waits on a channel that isn't a next hop")
+      }
+
+      :wait_on(on)
+    }
+  }
+}

@@ -1,0 +1,51 @@
+import ./samples { on_ring }
+
+fn complaint(trace: Trace) -> Text {
+  _ = trace.hops() catch e {
+    expect e.status == 400
+    return e.reason
+  }
+
+  "accepted"
+}
+
+test "each hop gets its own events, numbered by their place in the log" {
+  hops = on_ring("a send 0, b send, a wait b, a return").hops()
+  expect hops.keys() == ["a", "b", "c", "spur"]
+  expect hops["a"].events == [
+    Event { number: 1, action: :send, logged_held: 0 },
+    Event { number: 3, action: :wait_on("b") },
+    Event { number: 4, action: :return_credit },
+  ]
+  expect hops["b"].events == [Event { number: 2, action: :send }]
+  expect hops["c"].events.is_empty()
+}
+
+test "an event has to fit the declared channels" {
+  expect complaint(on_ring("a send, x send")) == "event 2 is on a channel that isn't declared"
+  expect complaint(on_ring("a wait x")) == "event 1 waits on a channel that isn't declared"
+  expect complaint(on_ring("a wait c")) == "event 1 waits on a channel that isn't a next hop"
+  expect complaint(on_ring("a wait")) == `event 1 is a wait, but has no "on"`
+  expect complaint(on_ring("a send b")) == `event 1 has an "on", but isn't a wait`
+  expect complaint(on_ring("a wait spur")) == "accepted"
+}
+
+test "channels have different names, and there's a limit to them" {
+  var trace = on_ring("")
+  trace.channels[2].name = "a"
+  expect complaint(trace) == "channel 3 has the name of an earlier one"
+
+  for (count, is_accepted) in [(0, false), (1, true), (5_000, true), (5_001, false)] {
+    trace.channels =
+      List.filled_by(count, at => Declared { name: "c{at}", from: "x", to: "y", buffer: 1 })
+    expect complaint(trace)
+      == if is_accepted { "accepted" } else { "a log needs 1 to 5000 channels" }
+  }
+}
+
+test "a channel needs a printable name and some room" {
+  expect json.try_decode<Declared>(`{"name":"a","from":"x","to":"y","buffer":1}`) is not none
+  expect json.try_decode<Declared>(`{"name":"a","from":"x","to":"y","buffer":0}`) is none
+  expect json.try_decode<Declared>(`{"name":"","from":"x","to":"y","buffer":1}`) is none
+  expect json.try_decode<Declared>(`{"name":"a\u0000","from":"x","to":"y","buffer":1}`) is none
+}
