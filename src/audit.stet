@@ -1,0 +1,101 @@
+// Replays a whole log, and words what it finds.
+import json { Json }
+import maps
+import sql { Row }
+import ./channel { Action, EventNumber }
+import ./cycles { Channels }
+import ./replay { Outcome }
+import ./trace { Trace }
+
+pub type Kind = imbalance | leak | cycle | refused_send | refused_return | refused_wait
+pub Kind is Json
+pub Kind is Row
+
+// A log has at most one finding for each kind and list of channels. Only a cycle has several
+// channels. `count` is how many credits leaked, or how many events were refused.
+pub data Finding { kind: Kind, channels: List<Text>, event: EventNumber, count: Int?, detail: Text }
+pub Finding is Json
+pub Finding is Row
+
+// Where all of the channels' credits are at the end of the log.
+pub data Credits is Json { total: Int, held: Int, in_flight: Int }
+
+// The findings are in the order of their events.
+pub data Report { credits: Credits, findings: List<Finding> }
+
+pub fn audit(trace: Trace) -> Report {
+  var channels = Channels(), findings = List<Finding>()
+  for name, hop in trace.hops() {
+    outcome = replay.replay(hop.declared.buffer, hop.events)
+    findings.append(hop_findings(name, outcome))
+    channels[name] = outcome.channel
+  }
+
+  for cycle in cycles.find(channels) { findings.push(cycle_finding(cycle, channels)) }
+  findings.sort_by(finding => finding.event)
+  Report { credits: count_credits(channels), findings }
+}
+
+fn count_credits(channels: Channels) -> Credits {
+  claim result.held + result.in_flight == result.total
+
+  Credits {
+    total: Int(maps.sum(channels, channel => channel.buffer)),
+    held: Int(maps.sum(channels, channel => channel.held)),
+    in_flight: Int(maps.sum(channels, channel => channel.in_flight.size)),
+  }
+}
+
+fn hop_findings(name: Str, outcome: Outcome) -> List<Finding> {
+  [
+    imbalance(name, outcome),
+    leak(name, outcome),
+    refusals(name, outcome, :refused_send, "The sender had no credit to spend."),
+    refusals(name, outcome, :refused_return, "No credit was in flight to return."),
+    refusals(name, outcome, :refused_wait, "No flit was in the buffer to wait."),
+  ].filter_map(finding => finding)
+}
+
+fn imbalance(name: Str, outcome: Outcome) -> Finding? {
+  claim match outcome.first_imbalance {
+    some(first) => result is some(finding) and finding.event == first.event
+    none => result is none
+  }
+
+  first = try outcome.first_imbalance
+  counts = "{first.logged_held} held plus {first.in_flight} in flight"
+  detail = "The log's {counts} isn't the buffer's {outcome.channel.buffer}."
+  Finding { kind: :imbalance, channels: [name], event: first.event, count: none, detail }
+}
+
+fn leak(name: Str, outcome: Outcome) -> Finding? {
+  claim (result is none) == (outcome.channel.held == outcome.channel.buffer)
+  claim if result is some(finding) {
+    finding.count == outcome.channel.buffer - outcome.channel.held
+  }
+
+  oldest = try outcome.channel.in_flight.first()
+  count = outcome.channel.in_flight.size
+  detail = "{count} of {outcome.channel.buffer.with_noun("credit", "credits")} never came back."
+  Finding { kind: :leak, channels: [name], event: oldest, count, detail }
+}
+
+table refusal_kind(action: Action) -> Kind {
+  :send          => :refused_send
+  :return_credit => :refused_return
+  :wait_on(_)    => :refused_wait
+}
+
+// One finding stands for them all, since a channel that has gone wrong may have thousands.
+fn refusals(name: Str, outcome: Outcome, kind: Kind, detail: Str) -> Finding? {
+  refused = outcome.refused.filter(event => refusal_kind(event.action) == kind)
+  first = try refused.first()
+  Finding { kind, channels: [name], event: first.number, count: refused.size, detail }
+}
+
+fn cycle_finding(cycle: [Text], channels: Channels) -> Finding {
+  last_wait = cycle.filter_map(name => channels[name].wait?.since).max()
+    else panic("each channel of a cycle waits")
+  detail = "Each channel starves for the credits of the next, and the last for the first's."
+  Finding { kind: :cycle, channels: cycle, event: last_wait, count: none, detail }
+}
