@@ -18,7 +18,14 @@ pub Finding is Json
 pub Finding is Row
 
 // Where all of the channels' credits are at the end of the log.
-pub data Credits is Json { total: Int, held: Int, in_flight: Int }
+pub data Credits { total: Int, held: Int, in_flight: Int }
+pub Credits is Json
+
+pub Credits is Row {
+  total as "credits_total"
+  held as "credits_held"
+  in_flight as "credits_in_flight"
+}
 
 // The findings are in the order of their events.
 pub data Report { credits: Credits, findings: List<Finding> }

@@ -13,9 +13,11 @@ import server/session { Sessions }
 import server/session_sql
 import ./accounts
 import ./database
+import ./uploads
 
 fn add_routes(edit router: http.Router<Text>) {
   accounts.add_routes(edit router)
+  uploads.add_routes(edit router)
   router.health("/healthz", () => true)
 }
 

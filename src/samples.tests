@@ -22,7 +22,9 @@ pub fn on_ring(events: Str, revision: Str = "r1", design: Str = "ring") -> Trace
 
 fn read_event(text: Str) -> Logged {
   words = text.words().list()
-  event = if words[1] == "return" { EventKind.return_credit } else {
+  event = if words[1] == "return" {
+    EventKind.return_credit
+  } else {
     EventKind.from_name(words[1]) else panic("that's no event")
   }
 

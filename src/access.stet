@@ -1,0 +1,48 @@
+// Which rows a caller may reach. A statement takes each table from one of these functions, so a
+// handler can't forget the rule.
+import sql
+import server/http { SignedIn }
+import server/row_ids
+import server/tables
+
+pub type Logs {}
+
+Logs is tables.Shared {
+  name = "log"
+  fixed = ["owner_id"]
+}
+
+pub Logs is row_ids.Table {
+  Key = Int
+  fn column() -> row_ids.Column { Logs.whole().ids_in("id") }
+}
+
+pub type Sources {}
+
+Sources is tables.OfParent {
+  Parent = Logs
+  name = "log_source"
+  parent_column = "log_id"
+}
+
+pub type Findings {}
+
+Findings is tables.OfParent {
+  Parent = Logs
+  name = "finding"
+  parent_column = "log_id"
+}
+
+// ## What a log's owner may change
+
+pub fn own_logs(caller: SignedIn<Text>) -> sql.Writable<Logs, sql.Everyone> {
+  Logs.rows().restrict_to("owner_id = {caller.id}")
+}
+
+pub fn own_source(caller: SignedIn<Text>, log_id: Int) -> sql.Writable<Sources> {
+  Sources.under(own_logs(caller).as_parents()).writable().under_parent(log_id)
+}
+
+pub fn own_findings(caller: SignedIn<Text>, log_id: Int) -> sql.Writable<Findings> {
+  Findings.under(own_logs(caller).as_parents()).writable().under_parent(log_id)
+}

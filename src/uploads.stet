@@ -1,0 +1,65 @@
+// Takes a log, audits it, and saves it with its findings in one transaction.
+import error
+import sql { Row }
+import server/db { Tx }
+import server/http { Created, Request, SignedIn }
+import server/verbs { Verbs }
+import ./access
+import ./audit { Finding, Report }
+import ./logs { AuditedLog }
+import ./trace { Trace }
+
+const max_log_bytes = 16 << 20
+
+pub fn add_routes(edit router: http.Router<Text>) {
+  limits = http.Options { max_body: max_log_bytes, memory: 512 << 20, cpu: 5s }
+
+  // The replay comes before the transaction, so it holds no connection and isn't run again after a
+  // conflict.
+  router.with(limits, group => group.change_after("POST /logs", audit_upload, save))
+}
+
+data Upload { design: Text, revision: Text, source: List<u8>, event_count: Int, report: Report }
+
+fn audit_upload(
+  _: SignedIn<Text>,
+  take _key: http.CallKey,
+  request: Request,
+  body: http.Body,
+  sent: http.Later<Trace>,
+) -> Upload {
+  request.compute(() => {
+    trace = sent.read()
+    Upload {
+      design: trace.design,
+      revision: trace.revision,
+      source: body.bytes,
+      event_count: trace.events.size,
+      report: audit.audit(trace),
+    }
+  })
+}
+
+data FindingRow is Row { position: Int, finding: Finding }
+
+fn save(caller: SignedIn<Text>, edit tx: Tx, upload: Upload) -> Created<AuditedLog> {
+  Report { credits, findings } = upload.report
+  log = tx.execute_one<AuditedLog>("""
+    insert into {access.own_logs(caller)} (
+      owner_id, design, revision, bytes, event_count, finding_count,
+      credits_total, credits_held, credits_in_flight)
+    values (
+      {caller.id}, {upload.design}, {upload.revision}, {upload.source.size}, {upload.event_count},
+      {findings.size}, {credits.total}, {credits.held}, {credits.in_flight})
+    on conflict (owner_id, design, revision) do nothing returning *
+    """)
+    else fail error.conflict("that revision already has a log", code: "revision_taken")
+
+  tx.must_change(
+    "insert into {access.own_source(caller, log.id.value)} (body) values ({upload.source})"
+  )
+  rows =
+    List.filled_by(findings.size, position => FindingRow { position, finding: findings[position] })
+  _ = tx.insert_all(access.own_findings(caller, log.id.value), rows)
+  Created(log)
+}
