@@ -46,3 +46,19 @@ pub fn own_source(caller: SignedIn<Text>, log_id: Int) -> sql.Writable<Sources> 
 pub fn own_findings(caller: SignedIn<Text>, log_id: Int) -> sql.Writable<Findings> {
   Findings.under(own_logs(caller).as_parents()).writable().under_parent(log_id)
 }
+
+// ## What a caller may read
+
+pub fn visible_logs(caller: SignedIn<Text>) -> sql.Rows<Logs> { seen_by(caller).read_only() }
+
+pub fn visible_sources(caller: SignedIn<Text>) -> sql.Rows<Sources> {
+  Sources.under(seen_by(caller).as_parents()).readable()
+}
+
+pub fn visible_findings(caller: SignedIn<Text>) -> sql.Rows<Findings> {
+  Findings.under(seen_by(caller).as_parents()).readable()
+}
+
+fn seen_by(caller: SignedIn<Text>) -> sql.Writable<Logs, sql.Everyone> {
+  Logs.rows().where("owner_id = {caller.id}")
+}

@@ -1,9 +1,23 @@
 // The routes for logs that have been uploaded.
+import error
 import json { Json }
 import sql { Row }
+import server/db { Page, Tx }
+import server/http { SignedIn }
+import server/owned
 import server/row_ids { Id }
+import server/verbs { Verbs }
 import ./access { Logs }
-import ./audit { Credits }
+import ./audit { Credits, Finding, Kind }
+import ./trace { Name }
+
+pub fn add_routes(edit router: http.Router<Text>) {
+  router.read("GET /logs", list_logs)
+  router.query("GET /logs/:id", find)
+  router.query("GET /logs/:id/findings", list_findings)
+  router.read("GET /logs/:id/source", download_source)
+  router.change("DELETE /logs/:id", delete_log)
+}
 
 pub data AuditedLog {
   id: Id<Logs>,
@@ -17,3 +31,48 @@ pub data AuditedLog {
 
 pub AuditedLog is Json
 pub AuditedLog is Row
+
+// A finding as it's saved, with its place in its log's order.
+pub data FindingRow is Row { position: Int, finding: Finding }
+
+// Reads a list's `after` and `limit` from the query string.
+type Paging = owned.Wanted<100>
+
+data LogFilter is http.Query { design: Name? = none, flagged: Bool? = none }
+
+fn list_logs(caller: SignedIn<Text>, filter: LogFilter, paging: Paging) -> Page<AuditedLog> {
+  var rows = access.visible_logs(caller)
+  if filter.design is some(design) { rows = rows.where("design = {design}") }
+  if filter.flagged is some(flagged) { rows = rows.where("(finding_count > 0) = {flagged}") }
+  db.page<AuditedLog>(rows, "id desc", paging.page())
+}
+
+// A log that the caller may not see gets 404, as if it didn't exist.
+pub fn find(caller: SignedIn<Text>, edit tx: Tx, id: Int) -> AuditedLog {
+  error.found(tx.find<AuditedLog>(access.visible_logs(caller), id))
+}
+
+data FindingFilter is http.Query { kind: Kind? = none }
+
+fn list_findings(
+  caller: SignedIn<Text>,
+  edit tx: Tx,
+  id: Int,
+  filter: FindingFilter,
+  paging: Paging,
+) -> Page<Finding> {
+  log = find(caller, edit tx, id)
+  var rows = access.visible_findings(caller).where("log_id = {log.id}")
+  if filter.kind is some(kind) { rows = rows.where("kind = {kind}") }
+  page = tx.page<FindingRow>(rows, "position", paging.page())
+  Page { items: page.items.map(row => row.finding), next: page.next }
+}
+
+fn download_source(caller: SignedIn<Text>, id: Int) -> http.Response {
+  source = db.one<List<u8>>("select body from {access.visible_sources(caller)} where log_id = {id}")
+  http.bytes(200, "application/json", error.found(source)).as_attachment("log-{id}.json")
+}
+
+fn delete_log(caller: SignedIn<Text>, edit tx: Tx, id: Int) {
+  tx.must_change("delete from {access.own_logs(caller)} where id = {id}")
+}

@@ -13,11 +13,13 @@ import server/session { Sessions }
 import server/session_sql
 import ./accounts
 import ./database
+import ./logs
 import ./uploads
 
 fn add_routes(edit router: http.Router<Text>) {
   accounts.add_routes(edit router)
   uploads.add_routes(edit router)
+  logs.add_routes(edit router)
   router.health("/healthz", () => true)
 }
 

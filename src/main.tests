@@ -2,8 +2,9 @@
 import json
 import keys { FakeKeys }
 import tasks
+import server/access_test { Customer }
 import server/db { Schema }
-import server/scenarios { Reply, TestClient, anonymous, as_user }
+import server/scenarios { Reply, TestClient, anonymous, as_user, becomes_true, kill, start }
 import server/test_db
 import ./samples { deadlock, on_ring }
 
@@ -84,4 +85,93 @@ test "when a revision is uploaded twice at once, only one is kept" {
     expect statuses.sorted() == [201, 409]
     expect upload(sign_up("bo"), deadlock).status() == 201
   })
+}
+
+// ## Reviewing
+
+// One field of each item in a reply's list.
+fn column(reply: Reply, field: Str, list: Str = "items") -> List<Text> {
+  List.filled_by(reply.int_at("{list}.size"), at => reply.text_at("{list}.{at}.{field}"))
+}
+
+test "logs are listed newest first, by design or by whether they're flagged" {
+  with_server(() => {
+    ann = sign_up("ann")
+    _ = upload(ann, deadlock, "r1")
+    _ = upload(ann, "a send, a return", "r2")
+    _ = upload(ann, "a send", "m1", design: "mesh")
+    expect column(ann.get("/logs"), "revision") == ["m1", "r2", "r1"]
+    expect column(ann.get("/logs?flagged=true"), "revision") == ["m1", "r1"]
+    expect column(ann.get("/logs?flagged=false"), "revision") == ["r2"]
+    expect column(ann.get("/logs?design=ring&flagged=true"), "revision") == ["r1"]
+  })
+}
+
+test "a log's findings are paged in the order of their events" {
+  with_server(() => {
+    ann = sign_up("ann")
+    path = "/logs/{upload(ann, deadlock).int_at("id")}/findings"
+    _ = upload(ann, "a return", "r2")
+
+    first = ann.get("{path}?limit=3")
+    expect column(first, "channels.0") == ["a", "b", "c"]
+    expect first.json_at("items.0")
+      == `{"kind":"leak","channels":["a"],"event":1,"count":1,"detail":"1 of 1 credit never came back."}`
+    expect column(ann.get("{path}?after={first.text_at("next")}"), "kind") == ["cycle"]
+    expect ann.get("{path}?kind=cycle").json_at("items.0.channels") == `["a","b","c"]`
+  })
+}
+
+test "a log outlasts a restart, and reads back as it was sent" {
+  with_server(() => {
+    (ann, sent) = (sign_up("ann"), json.encode(on_ring(deadlock)) + "\n")
+    saved = ann.post("/logs", sent)
+    kill()
+    start([])
+    expect ann.get("/logs/{saved.int_at("id")}").body == saved.body
+    expect ann.get("/logs/{saved.int_at("id")}/source").body == sent
+  })
+}
+
+test "deleting a log takes its findings and its source, and frees its revision" {
+  with_server(() => {
+    ann = sign_up("ann")
+    id = upload(ann, deadlock).int_at("id")
+    expect ann.delete("/logs/{id}").status() == 204
+    for part in ["", "/findings", "/source"] { expect ann.get("/logs/{id}{part}").status() == 404 }
+    expect test_db.rows("select log_id from finding union select log_id from log_source").is_empty()
+    expect upload(ann, deadlock).status() == 201
+  })
+}
+
+test "an upload that's retried is saved whole and once, whatever fails" {
+  set_time_limit(5m)
+  with_server(() => {
+    ann = sign_up("ann").with_header("idempotency-key", "k")
+    _ = simulate(() => upload(ann, deadlock))
+    expect becomes_true(2m, () => upload(ann, deadlock).end is :status(201))
+
+    listed = ann.get("/logs")
+    expect listed.int_at("items.size") == 1
+    expect ann.get("/logs/{listed.int_at("items.0.id")}/findings").int_at("items.size") == 4
+  })
+}
+
+fn set_up_designer(name: Str) -> Customer {
+  designer = sign_up(name)
+  _ = upload(designer, "a send", "{name} 1", design: name)
+  id = upload(designer, deadlock, "{name} 2", design: name).int_at("id")
+  for path in ["/logs", "/logs/{id}/findings"] {
+    _ = designer.get("{path}?after={designer.get("{path}?limit=1").text_at("next")}")
+  }
+
+  Customer {
+    people: [designer, as_user(name).with_login(anonymous().post("/login", credentials(name)))],
+  }
+}
+
+// This finds each route by itself, and fails if one designer can see or change another's data.
+test "each route keeps designers apart" {
+  set_time_limit(5m)
+  access_test.run(with_server, set_up_designer)
 }

@@ -1,12 +1,11 @@
 // Takes a log, audits it, and saves it with its findings in one transaction.
 import error
-import sql { Row }
 import server/db { Tx }
 import server/http { Created, Request, SignedIn }
 import server/verbs { Verbs }
 import ./access
-import ./audit { Finding, Report }
-import ./logs { AuditedLog }
+import ./audit { Report }
+import ./logs { AuditedLog, FindingRow }
 import ./trace { Trace }
 
 const max_log_bytes = 16 << 20
@@ -39,8 +38,6 @@ fn audit_upload(
     }
   })
 }
-
-data FindingRow is Row { position: Int, finding: Finding }
 
 fn save(caller: SignedIn<Text>, edit tx: Tx, upload: Upload) -> Created<AuditedLog> {
   Report { credits, findings } = upload.report
