@@ -14,12 +14,14 @@ import server/session_sql
 import ./accounts
 import ./database
 import ./logs
+import ./reviews
 import ./uploads
 
 fn add_routes(edit router: http.Router<Text>) {
   accounts.add_routes(edit router)
   uploads.add_routes(edit router)
   logs.add_routes(edit router)
+  reviews.add_routes(edit router)
   router.health("/healthz", () => true)
 }
 

@@ -157,10 +157,41 @@ test "an upload that's retried is saved whole and once, whatever fails" {
   })
 }
 
+// ## Comparing
+
+test "a log is compared with its design's previous revision, or with the one that's named" {
+  with_server(() => {
+    ann = sign_up("ann")
+    first = upload(ann, deadlock, "r9").int_at("id")
+    _ = upload(ann, "b send", "r10")
+    _ = upload(ann, "", "other", design: "mesh")
+    _ = upload(sign_up("bo"), "", "bo's")
+    path = "/logs/{upload(ann, "a send, b return", "r11").int_at("id")}/comparison"
+    _ = upload(ann, "", "r12")
+
+    previous = ann.get(path)
+    expect previous.text_at("base.revision") == "r10" and previous.text_at("log.revision") == "r11"
+    expect column(previous, "kind", "findings.new") == ["leak", "refused_return"]
+    expect column(previous, "channels.0", "findings.gone") == ["b"]
+    expect previous.int_at("findings.remaining.size") == 0
+
+    named = ann.get("{path}?base={first}")
+    expect column(named, "kind", "findings.new") == ["refused_return"]
+    expect column(named, "kind", "findings.gone") == ["leak", "leak", "cycle"]
+    expect column(named, "after.channels.0", "findings.remaining") == ["a"]
+
+    expect ann.get("/logs/{first}/comparison").text_at("code") == "no_earlier_revision"
+    expect ann.get("{path}?base=999").status() == 404
+  })
+}
+
+// ## Keeping designers apart
+
 fn set_up_designer(name: Str) -> Customer {
   designer = sign_up(name)
-  _ = upload(designer, "a send", "{name} 1", design: name)
+  base = upload(designer, "a send", "{name} 1", design: name).int_at("id")
   id = upload(designer, deadlock, "{name} 2", design: name).int_at("id")
+  _ = designer.get("/logs/{id}/comparison?base={base}")
   for path in ["/logs", "/logs/{id}/findings"] {
     _ = designer.get("{path}?after={designer.get("{path}?limit=1").text_at("next")}")
   }

@@ -1,0 +1,46 @@
+// The routes for a design review, each of which takes all of a log's findings at once.
+import error
+import json { Json }
+import server/db { Tx }
+import server/http { SignedIn }
+import server/verbs { Verbs }
+import ./access
+import ./audit { Finding }
+import ./comparison { Comparison }
+import ./logs { AuditedLog }
+
+pub fn add_routes(edit router: http.Router<Text>) {
+  router.with(http.Options { cpu: 2s }, group => {
+    group.query("GET /logs/:id/comparison", compare_logs)
+  })
+}
+
+data Against is http.Query { base: Int? = none }
+data Compared is Json { base: AuditedLog, log: AuditedLog, findings: Comparison }
+
+fn compare_logs(caller: SignedIn<Text>, edit tx: Tx, id: Int, against: Against) -> Compared {
+  log = logs.find(caller, edit tx, id)
+  base = match against.base {
+    some(base_id) => logs.find(caller, edit tx, base_id)
+    none => previous_revision(caller, edit tx, log)
+  }
+
+  before = all_findings(caller, edit tx, base)
+  after = all_findings(caller, edit tx, log)
+  Compared { base, log, findings: comparison.compare(before, after) }
+}
+
+// Revisions are free text, such as a commit's hash, so they go by the order of their uploads.
+fn previous_revision(caller: SignedIn<Text>, edit tx: Tx, log: AuditedLog) -> AuditedLog {
+  tx.one<AuditedLog>("""
+    select * from {access.visible_logs(caller)}
+    where design = {log.design} and id < {log.id} order by id desc limit 1
+    """)
+    else fail error.new(404, "this design has no earlier revision", code: "no_earlier_revision")
+}
+
+fn all_findings(caller: SignedIn<Text>, edit tx: Tx, log: AuditedLog) -> List<Finding> {
+  tx.all<Finding>(
+    "select * from {access.visible_findings(caller)} where log_id = {log.id} order by position"
+  )
+}
