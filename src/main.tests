@@ -185,6 +185,37 @@ test "a log is compared with its design's previous revision, or with the one tha
   })
 }
 
+// ## Exporting
+
+fn exported_lines(client: TestClient, uploaded: Reply) -> List<Text> {
+  reply = client.get("/logs/{uploaded.int_at("id")}/findings.csv")
+  expect reply.header("content-type") == "text/csv; charset=utf-8"
+  reply.body.trim_prefix("\u{feff}").lines().map(line => copy line)
+}
+
+test "findings are exported as CSV" {
+  with_server(() => {
+    ann = sign_up("ann")
+    header = "design,revision,kind,channels,event,count,detail"
+    expect exported_lines(ann, upload(ann, "", "clean")) == [header]
+    expect exported_lines(ann, upload(ann, deadlock)) == [
+      header,
+      "ring,r1,leak,a,1,1,1 of 1 credit never came back.",
+      "ring,r1,leak,b,2,1,1 of 1 credit never came back.",
+      "ring,r1,leak,c,3,1,1 of 1 credit never came back.",
+      `ring,r1,cycle,a > b > c,6,,"Each channel starves for the credits of the next, and the last for the first's."`,
+    ]
+  })
+}
+
+test "a spreadsheet can't run or change a name in an export" {
+  with_server(() => {
+    ann = sign_up("ann")
+    uploaded = upload(ann, "a send", "1.10", design: "=1+1")
+    expect exported_lines(ann, uploaded)[1].starts_with(`"'=1+1","'1.10","leak"`)
+  })
+}
+
 // ## Keeping designers apart
 
 fn set_up_designer(name: Str) -> Customer {

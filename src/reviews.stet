@@ -1,8 +1,10 @@
 // The routes for a design review, each of which takes all of a log's findings at once.
+import csv
 import error
 import json { Json }
 import server/db { Tx }
 import server/http { SignedIn }
+import server/sheets
 import server/verbs { Verbs }
 import ./access
 import ./audit { Finding }
@@ -12,6 +14,7 @@ import ./logs { AuditedLog }
 pub fn add_routes(edit router: http.Router<Text>) {
   router.with(http.Options { cpu: 2s }, group => {
     group.query("GET /logs/:id/comparison", compare_logs)
+    group.query("GET /logs/:id/findings.csv", export_findings)
   })
 }
 
@@ -37,6 +40,27 @@ fn previous_revision(caller: SignedIn<Text>, edit tx: Tx, log: AuditedLog) -> Au
     where design = {log.design} and id < {log.id} order by id desc limit 1
     """)
     else fail error.new(404, "this design has no earlier revision", code: "no_earlier_revision")
+}
+
+fn export_findings(caller: SignedIn<Text>, edit tx: Tx, id: Int) -> http.Response {
+  log = logs.find(caller, edit tx, id)
+
+  // The names are marked as words, so that a spreadsheet doesn't turn revision 1.10 into 1.1.
+  var sheet = csv.Writer.for_people(',', [:words, :words, :general, :words])
+  sheet.write_row(["design", "revision", "kind", "channels", "event", "count", "detail"])
+  for finding in all_findings(caller, edit tx, log) {
+    sheet.write_row([
+      log.design,
+      log.revision,
+      finding.kind.name,
+      finding.channels.join(" > "),
+      "{finding.event}",
+      finding.count.map(count => "{count}") else "",
+      finding.detail,
+    ])
+  }
+
+  sheets.download("findings-{id}.csv", sheet)
 }
 
 fn all_findings(caller: SignedIn<Text>, edit tx: Tx, log: AuditedLog) -> List<Finding> {
