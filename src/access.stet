@@ -33,6 +33,14 @@ Findings is tables.OfParent {
   parent_column = "log_id"
 }
 
+// Who may read each log, besides its owner.
+pub type Reviewers {}
+
+Reviewers is tables.Shared {
+  name = "reviewer"
+  fixed = ["log_id", "member_id"]
+}
+
 // ## What a log's owner may change
 
 pub fn own_logs(caller: SignedIn<Text>) -> sql.Writable<Logs, sql.Everyone> {
@@ -47,7 +55,15 @@ pub fn own_findings(caller: SignedIn<Text>, log_id: Int) -> sql.Writable<Finding
   Findings.under(own_logs(caller).as_parents()).writable().under_parent(log_id)
 }
 
-// ## What a caller may read
+// Only the owner adds a reviewer. A reviewer reaches just their own row, so that they can leave.
+pub fn reviewers(caller: SignedIn<Text>) -> sql.Writable<Reviewers, sql.Everyone> {
+  Reviewers.rows().restrict_to(
+    "member_id = {caller.id} or log_id in (select log.id from {own_logs(caller)})",
+    after_write: "log_id in (select log.id from {own_logs(caller)})",
+  )
+}
+
+// ## What a log's owner and its reviewers may read
 
 pub fn visible_logs(caller: SignedIn<Text>) -> sql.Rows<Logs> { seen_by(caller).read_only() }
 
@@ -60,5 +76,8 @@ pub fn visible_findings(caller: SignedIn<Text>) -> sql.Rows<Findings> {
 }
 
 fn seen_by(caller: SignedIn<Text>) -> sql.Writable<Logs, sql.Everyone> {
-  Logs.rows().where("owner_id = {caller.id}")
+  Logs.rows().where_any([
+    "owner_id = {caller.id}",
+    "id in (select reviewer.log_id from {Reviewers.rows()} where reviewer.member_id = {caller.id})",
+  ])
 }

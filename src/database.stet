@@ -48,5 +48,15 @@ pub Migrations is db.Schema {
           primary key (log_id, position))
         """,
     ),
+    db.step(
+      "create_reviewer",
+      """
+        create table reviewer (
+          log_id bigint not null references log on delete cascade,
+          member_id text not null references st_member on delete cascade,
+          primary key (log_id, member_id));
+        create index reviewer_by_member on reviewer (member_id, log_id)
+        """,
+    ),
   ]
 }

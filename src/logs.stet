@@ -4,6 +4,7 @@ import json { Json }
 import sql { Row }
 import server/db { Page, Tx }
 import server/http { SignedIn }
+import server/members_sql
 import server/owned
 import server/row_ids { Id }
 import server/verbs { Verbs }
@@ -21,6 +22,7 @@ pub fn add_routes(edit router: http.Router<Text>) {
 
 pub data AuditedLog {
   id: Id<Logs>,
+  owner: Text,
   design: Text,
   revision: Text,
   uploaded_at: Moment,
@@ -32,16 +34,25 @@ pub data AuditedLog {
 pub AuditedLog is Json
 pub AuditedLog is Row
 
+// The logs that the caller may read, each with its owner's name.
+pub fn visible(caller: SignedIn<Text>) -> sql.Rows<AuditedLog> {
+  """
+    select log.*, member.name as owner
+    from {access.visible_logs(caller)}
+    join {members_sql.member_names()} member on member.id = log.owner_id
+    """
+}
+
 // A finding as it's saved, with its place in its log's order.
 pub data FindingRow is Row { position: Int, finding: Finding }
 
 // Reads a list's `after` and `limit` from the query string.
-type Paging = owned.Wanted<100>
+pub type Paging = owned.Wanted<100>
 
 data LogFilter is http.Query { design: Name? = none, flagged: Bool? = none }
 
 fn list_logs(caller: SignedIn<Text>, filter: LogFilter, paging: Paging) -> Page<AuditedLog> {
-  var rows = access.visible_logs(caller)
+  var rows = visible(caller)
   if filter.design is some(design) { rows = rows.where("design = {design}") }
   if filter.flagged is some(flagged) { rows = rows.where("(finding_count > 0) = {flagged}") }
   db.page<AuditedLog>(rows, "id desc", paging.page())
@@ -49,7 +60,7 @@ fn list_logs(caller: SignedIn<Text>, filter: LogFilter, paging: Paging) -> Page<
 
 // A log that the caller may not see gets 404, as if it didn't exist.
 pub fn find(caller: SignedIn<Text>, edit tx: Tx, id: Int) -> AuditedLog {
-  error.found(tx.find<AuditedLog>(access.visible_logs(caller), id))
+  error.found(tx.find<AuditedLog>(visible(caller), id))
 }
 
 data FindingFilter is http.Query { kind: Kind? = none }

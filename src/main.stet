@@ -15,6 +15,7 @@ import ./accounts
 import ./database
 import ./logs
 import ./reviews
+import ./sharing
 import ./uploads
 
 fn add_routes(edit router: http.Router<Text>) {
@@ -22,6 +23,7 @@ fn add_routes(edit router: http.Router<Text>) {
   uploads.add_routes(edit router)
   logs.add_routes(edit router)
   reviews.add_routes(edit router)
+  sharing.add_routes(edit router)
   router.health("/healthz", () => true)
 }
 

@@ -216,6 +216,67 @@ test "a spreadsheet can't run or change a name in an export" {
   })
 }
 
+// ## Sharing
+
+fn share(owner: TestClient, id: Int, name: Str) -> Int {
+  owner.post("/logs/{id}/reviewers", json.object().put("name", name).finish()).status()
+}
+
+// The status of each way to read a log, without repeats.
+fn read_statuses(client: TestClient, id: Int) -> List<Int> {
+  parts = ["", "/findings", "/findings.csv", "/source", "/comparison?base={id}", "/reviewers"]
+  Set.of(parts.map(part => Int(client.get("/logs/{id}{part}").status()))).keys()
+}
+
+test "a reviewer reads just the log that's shared, for as long as it is" {
+  with_server(() => {
+    (ann, bo, cy) = (sign_up("ann"), sign_up("bo"), sign_up("cy"))
+    private = upload(ann, deadlock, "r1").int_at("id")
+    id = upload(ann, deadlock, "r2").int_at("id")
+    expect read_statuses(bo, id) == [404]
+
+    expect share(ann, id, "Bo") == 204 and share(ann, id, "bo") == 204
+    expect column(ann.get("/logs/{id}/reviewers"), "name") == ["bo"]
+    expect read_statuses(bo, id) == [200]
+    expect column(bo.get("/logs?flagged=true"), "owner") == ["ann"]
+    expect read_statuses(bo, private) == [404] and read_statuses(cy, id) == [404]
+    expect bo.get("/logs/{id}/comparison").status() == 404
+    expect bo.get("/logs/{id}/comparison?base={private}").status() == 404
+
+    expect ann.delete("/logs/{id}/reviewers/bo").status() == 204
+    expect read_statuses(bo, id) == [404] and bo.get("/logs").int_at("items.size") == 0
+  })
+}
+
+test "a reviewer may leave, but changes nothing else" {
+  with_server(() => {
+    (ann, bo, cy) = (sign_up("ann"), sign_up("bo"), sign_up("cy"))
+    id = upload(ann, deadlock).int_at("id")
+    expect share(bo, id, "bo") == 404 and share(ann, id, "nobody") == 404
+    expect share(ann, id, "bo") == 204
+    expect share(bo, id, "cy") == 403 and read_statuses(cy, id) == [404]
+
+    expect share(ann, id, "cy") == 204
+    expect bo.delete("/logs/{id}/reviewers/cy").status() == 404
+    expect bo.delete("/logs/{id}").status() == 404
+    expect bo.delete("/logs/{id}/reviewers/bo").status() == 204
+    expect column(ann.get("/logs/{id}/reviewers"), "name") == ["cy"]
+  })
+}
+
+test "another designer's design of the same name isn't an earlier revision" {
+  with_server(() => {
+    (ann, bo) = (sign_up("ann"), sign_up("bo"))
+    _ = upload(ann, deadlock, "r1")
+    expect share(bo, upload(bo, "", "bo's").int_at("id"), "ann") == 204
+    id = upload(ann, deadlock, "r2").int_at("id")
+    expect ann.get("/logs/{id}/comparison").text_at("base.revision") == "r1"
+    expect column(ann.get("/logs?limit=2"), "owner") == ["ann", "bo"]
+    expect column(ann.get("/logs?after={ann.get("/logs?limit=2").text_at("next")}"), "revision")
+      == ["r1"]
+  })
+}
+
 // ## Keeping designers apart
 
 fn set_up_designer(name: Str) -> Customer {
@@ -223,7 +284,13 @@ fn set_up_designer(name: Str) -> Customer {
   base = upload(designer, "a send", "{name} 1", design: name).int_at("id")
   id = upload(designer, deadlock, "{name} 2", design: name).int_at("id")
   _ = designer.get("/logs/{id}/comparison?base={base}")
-  for path in ["/logs", "/logs/{id}/findings"] {
+  for reviewer in ["{name}_first", "{name}_second", "{name}_third"] {
+    _ = sign_up(reviewer)
+    expect share(designer, id, reviewer) == 204
+  }
+
+  expect designer.delete("/logs/{id}/reviewers/{name}_third").status() == 204
+  for path in ["/logs/{id}/reviewers", "/logs", "/logs/{id}/findings"] {
     _ = designer.get("{path}?after={designer.get("{path}?limit=1").text_at("next")}")
   }
 
@@ -235,5 +302,9 @@ fn set_up_designer(name: Str) -> Customer {
 // This finds each route by itself, and fails if one designer can see or change another's data.
 test "each route keeps designers apart" {
   set_time_limit(5m)
-  access_test.run(with_server, set_up_designer)
+  access_test.run(with_server, set_up_designer, [
+    // An owner may name any account as a reviewer of their own log.
+    :shared_input("POST /logs/:id/reviewers", "name"),
+    :shared_input("DELETE /logs/:id/reviewers/:name", "name"),
+  ])
 }

@@ -36,8 +36,8 @@ fn compare_logs(caller: SignedIn<Text>, edit tx: Tx, id: Int, against: Against) 
 // Revisions are free text, such as a commit's hash, so they go by the order of their uploads.
 fn previous_revision(caller: SignedIn<Text>, edit tx: Tx, log: AuditedLog) -> AuditedLog {
   tx.one<AuditedLog>("""
-    select * from {access.visible_logs(caller)}
-    where design = {log.design} and id < {log.id} order by id desc limit 1
+    select * from {logs.visible(caller)} earlier
+    where owner = {log.owner} and design = {log.design} and id < {log.id} order by id desc limit 1
     """)
     else fail error.new(404, "this design has no earlier revision", code: "no_earlier_revision")
 }

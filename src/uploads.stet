@@ -41,22 +41,20 @@ fn audit_upload(
 
 fn save(caller: SignedIn<Text>, edit tx: Tx, upload: Upload) -> Created<AuditedLog> {
   Report { credits, findings } = upload.report
-  log = tx.execute_one<AuditedLog>("""
+  id = tx.execute_one<Int>("""
     insert into {access.own_logs(caller)} (
       owner_id, design, revision, bytes, event_count, finding_count,
       credits_total, credits_held, credits_in_flight)
     values (
       {caller.id}, {upload.design}, {upload.revision}, {upload.source.size}, {upload.event_count},
       {findings.size}, {credits.total}, {credits.held}, {credits.in_flight})
-    on conflict (owner_id, design, revision) do nothing returning *
+    on conflict (owner_id, design, revision) do nothing returning id
     """)
     else fail error.conflict("that revision already has a log", code: "revision_taken")
 
-  tx.must_change(
-    "insert into {access.own_source(caller, log.id.value)} (body) values ({upload.source})"
-  )
+  tx.must_change("insert into {access.own_source(caller, id)} (body) values ({upload.source})")
   rows =
     List.filled_by(findings.size, position => FindingRow { position, finding: findings[position] })
-  _ = tx.insert_all(access.own_findings(caller, log.id.value), rows)
-  Created(log)
+  _ = tx.insert_all(access.own_findings(caller, id), rows)
+  Created(logs.find(caller, edit tx, id))
 }

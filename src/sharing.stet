@@ -1,0 +1,62 @@
+// The routes by which a designer lets engineers review a log.
+import error
+import json { Json }
+import sql { Row }
+import server/db { Page, Tx }
+import server/http { SignedIn }
+import server/members_sql
+import server/verbs { Verbs }
+import ./access
+import ./logs { Paging }
+
+pub fn add_routes(edit router: http.Router<Text>) {
+  router.query("GET /logs/:id/reviewers", list_reviewers)
+
+  // The library finds a name outside the transaction.
+  router.change_after("POST /logs/:id/reviewers", named_in_body, add_reviewer)
+  router.change_after("DELETE /logs/:id/reviewers/:name", named_in_path, remove_reviewer)
+}
+
+data Reviewer is Json, Row { name: Text }
+
+fn list_reviewers(caller: SignedIn<Text>, edit tx: Tx, id: Int, paging: Paging) -> Page<Reviewer> {
+  log = logs.find(caller, edit tx, id)
+  rows: sql.Rows<Reviewer> = """
+    select member.name
+    from {access.reviewers(caller)}
+    join {members_sql.member_names()} member on member.id = member_id
+    where log_id = {log.id}
+    """
+  tx.page<Reviewer>(rows, "name", paging.page())
+}
+
+data Grant { log_id: Int, member_id: Text }
+
+fn named_in_body(_: SignedIn<Text>, take _key: http.CallKey, id: Int, reviewer: Reviewer) -> Grant {
+  Grant { log_id: id, member_id: member_id(reviewer.name) }
+}
+
+fn named_in_path(_: SignedIn<Text>, take _key: http.CallKey, id: Int, name: Str) -> Grant {
+  Grant { log_id: id, member_id: member_id(name) }
+}
+
+fn add_reviewer(caller: SignedIn<Text>, edit tx: Tx, grant: Grant) {
+  log = logs.find(caller, edit tx, grant.log_id)
+  tx.execute("""
+    insert into {access.reviewers(caller)} (log_id, member_id) values ({log.id}, {grant.member_id})
+    on conflict (log_id, member_id) do nothing
+    """)
+}
+
+fn remove_reviewer(caller: SignedIn<Text>, edit tx: Tx, grant: Grant) {
+  tx.must_change("""
+    delete from {access.reviewers(caller)}
+    where log_id = {grant.log_id} and member_id = {grant.member_id}
+    """)
+}
+
+fn member_id(name: Str) -> Text {
+  member = members_sql.by_name(name)
+    else fail error.new(404, "nobody has that name", code: "no_such_account")
+  member.id
+}
