@@ -14,6 +14,7 @@ import server/session_sql
 import ./accounts
 import ./database
 import ./logs
+import ./quota
 import ./reviews
 import ./sharing
 import ./uploads
@@ -32,6 +33,7 @@ fn main() {
   system.private_file_modes()
   host = settings.host("HOST") else "127.0.0.1"
   port = settings.port("PORT") else 8080
+  designer_quota = quota.from_settings()
   http_config = http.Config { max_body: 65_536 }
 
   // Check the settings first, since a migration can't be undone.
@@ -45,7 +47,9 @@ fn main() {
   opened.migrate<database.Migrations>()
 
   cores.each(config.core_count(port), _ => {
-    with Db = opened, Sessions = session_sql.in_db() {
+    with Db = opened,
+        Sessions = session_sql.in_db(),
+        settings.Given = settings.give(designer_quota) {
       http.serve(
         host,
         port,

@@ -87,6 +87,30 @@ test "when a revision is uploaded twice at once, only one is kept" {
   })
 }
 
+test "uploads that race can't pass a designer's quota of logs" {
+  test_db.run(main, database.Migrations.steps, settings: ["QUOTA_LOGS=2"], () => {
+    ann = sign_up("ann")
+    first = upload(ann, "", "first").int_at("id")
+    statuses = tasks.map_index(3, at => upload(ann, deadlock, "r{at}").status())
+    expect statuses.sorted() == [201, 409, 409]
+    expect upload(ann, "", "last").text_at("code") == "over_quota"
+    expect upload(sign_up("bo"), "").status() == 201
+
+    expect ann.delete("/logs/{first}").status() == 204
+    expect upload(ann, "", "last").status() == 201
+  })
+}
+
+test "a designer's logs may fill their quota of bytes exactly" {
+  size = json.encode(on_ring("")).size
+  test_db.run(main, database.Migrations.steps, settings: ["QUOTA_BYTES={2 * size}"], () => {
+    ann = sign_up("ann")
+    expect upload(ann, "", "r1").status() == 201
+    expect upload(ann, "", "r10").text_at("code") == "over_quota"
+    expect upload(ann, "", "r2").status() == 201
+  })
+}
+
 // ## Reviewing
 
 // One field of each item in a reply's list.

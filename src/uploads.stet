@@ -6,6 +6,7 @@ import server/verbs { Verbs }
 import ./access
 import ./audit { Report }
 import ./logs { AuditedLog, FindingRow }
+import ./quota
 import ./trace { Trace }
 
 const max_log_bytes = 16 << 20
@@ -51,6 +52,7 @@ fn save(caller: SignedIn<Text>, edit tx: Tx, upload: Upload) -> Created<AuditedL
     on conflict (owner_id, design, revision) do nothing returning id
     """)
     else fail error.conflict("that revision already has a log", code: "revision_taken")
+  quota.enforce(caller, edit tx)
 
   tx.must_change("insert into {access.own_source(caller, id)} (body) values ({upload.source})")
   rows =
