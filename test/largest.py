@@ -1,0 +1,122 @@
+#!/usr/bin/env python3
+"""Sends the largest logs that the limits allow through each route of the built server."""
+import concurrent.futures
+import csv
+import io
+import json
+import os
+import subprocess
+import time
+import urllib.error
+import urllib.request
+
+MAX_BYTES = 16 << 20
+MAX_CHANNELS = 5000
+token = None
+
+
+def encode(value):
+    return json.dumps(value, separators=(",", ":")).encode()
+
+
+def call(method, path, body=None, status=200):
+    headers = {"content-type": "application/json"}
+    if token:
+        headers["authorization"] = f"Bearer {token}"
+    request = urllib.request.Request(os.environ["URL"] + path, body, headers, method=method)
+    began = time.monotonic()
+    try:
+        reply = urllib.request.urlopen(request, timeout=120)
+    except urllib.error.HTTPError as error:
+        reply = error
+    content = reply.read()
+    print(f"{method} {path}: {reply.status}, {len(content)} bytes, {time.monotonic() - began:.2f} s")
+    assert reply.status == status, content[:500]
+    return content
+
+
+def get(path):
+    return json.loads(call("GET", path))
+
+
+def upload(body):
+    return json.loads(call("POST", "/logs", body, 201))
+
+
+def wait_until_up():
+    for _ in range(600):
+        try:
+            return call("GET", "/healthz")
+        except urllib.error.URLError:
+            time.sleep(0.1)
+    raise SystemExit("the server didn't start")
+
+
+def longest_log(revision):
+    """One channel, and as many sends as fit. The last 1,000 or so are refused."""
+    event = {"channel": "a", "event": "send"}
+    count = (MAX_BYTES - 200) // (len(encode(event)) + 1)
+    channel = {"name": "a", "from": "x", "to": "y", "buffer": count - 1000}
+    log = {"design": "long", "revision": revision, "channels": [channel], "events": [event] * count}
+    return encode(log).ljust(MAX_BYTES), count
+
+
+def widest_log(revision, ring_size):
+    """The most channels, with the longest names, each with every kind of finding."""
+    names = [f"{at:04}".ljust(100, '"') for at in range(MAX_CHANNELS)]
+    channels = [{"name": name, "from": "x", "to": "x", "buffer": 1} for name in names]
+    events = []
+    for at, name in enumerate(names):
+        wait = {"channel": name, "event": "wait", "on": names[at - at % ring_size + (at + 1) % ring_size]}
+        send = {"channel": name, "event": "send", "held": -(2**63)}
+        events += [{"channel": name, "event": "return"}, wait, send, send, wait]
+    design = "wide".ljust(100, '"')
+    return encode({"design": design, "revision": revision.ljust(100, '"'), "channels": channels, "events": events})
+
+
+def check_longest():
+    body, count = longest_log("r0")
+    log = upload(body)
+    assert log["event_count"] == count
+    found = [(f["kind"], f["event"], f["count"]) for f in get(f"/logs/{log['id']}/findings")["items"]]
+    assert found == [("leak", 1, count - 1000), ("refused_send", count - 999, 1000)], found
+    assert call("GET", f"/logs/{log['id']}/source") == body
+
+    with concurrent.futures.ThreadPoolExecutor(4) as pool:
+        logs = list(pool.map(lambda at: upload(longest_log(f"r{at}")[0]), range(1, 5)))
+    assert [log["finding_count"] for log in logs] == [2] * 4
+
+
+def check_widest():
+    ring = upload(widest_log("r1", ring_size=MAX_CHANNELS))
+    assert ring["finding_count"] == 5 * MAX_CHANNELS + 1
+    [cycle] = get(f"/logs/{ring['id']}/findings?kind=cycle")["items"]
+    assert len(cycle["channels"]) == MAX_CHANNELS
+
+    loops = upload(widest_log("r2", ring_size=1))
+    assert loops["finding_count"] == 6 * MAX_CHANNELS
+    changes = get(f"/logs/{loops['id']}/comparison")["findings"]
+    sizes = {group: len(findings) for group, findings in changes.items()}
+    assert sizes == {"new": MAX_CHANNELS, "gone": 1, "remaining": 5 * MAX_CHANNELS}, sizes
+
+    sheet = call("GET", f"/logs/{loops['id']}/findings.csv").decode("utf-8-sig")
+    assert len(list(csv.reader(io.StringIO(sheet)))) == 1 + 6 * MAX_CHANNELS
+    call("DELETE", f"/logs/{loops['id']}", status=204)
+
+
+def check_malformed():
+    """Millions of bad events get a 400, and don't run the request out of memory or time."""
+    start = b'{"design":"d","revision":"r","channels":[],"events":['
+    call("POST", "/logs", start + b"{}," * ((MAX_BYTES - 100) // 3) + b"{}]}", 400)
+
+
+server = subprocess.Popen([os.environ["PROGRAM"]])
+try:
+    wait_until_up()
+    token = json.loads(call("POST", "/signup", encode({"name": "ann", "password": "correct horse"})))["token"]
+    check_longest()
+    check_widest()
+    check_malformed()
+finally:
+    server.terminate()
+    server.wait()
