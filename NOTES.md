@@ -26,3 +26,22 @@
    last waits on the first.
 6. A comparison never loses a finding, or calls one gone that's still there.
 7. Nobody sees my logs or findings unless I shared them, and nobody else changes them.
+
+## Other rules
+
+- A malformed log gets 400, and nothing is saved. That covers an unknown field, an undeclared or
+  repeated channel, and a wait on a channel that isn't a next hop. A refused event is a finding.
+- A refused event's `held` is still checked, against the counts that it left unchanged.
+- A channel's wait lasts until its next `return` or `wait`, so it waits on one channel at a time.
+- Cycles and refusals go by the replay's counts, and not by `held`. So a stall that's caused only by
+  a sender's wrong counter shows as an imbalance, and not as a cycle.
+- A deadlocked channel is also flagged as a leak, since its credits never come back.
+- A cycle is listed from its least name. Names of channels and designs are compared exactly.
+- A designer has one log for each design and revision. Another gets 409 `revision_taken`, and one
+  that's past their quota gets 409 `over_quota`.
+- Two findings are the same if they have the same kind and channels. So one is `gone` if its channel
+  was renamed or left out.
+- The previous revision is the same owner's latest earlier upload of the design that the caller may
+  read. If there's none, the reply is 404 `no_earlier_revision`.
+- A log that the caller may not read gets 404. A reviewer can't share it or delete it, sees only
+  themselves among its reviewers, and may remove themselves.
