@@ -94,8 +94,9 @@ Proved, for every input:
 - An event is refused exactly when it would take a count below zero, or is a wait with no flit, and
   it then changes nothing.
 - Given a channel's events, the replay picks out exactly the first whose logged counter breaks the
-  balance, and ends with exactly the credits that were spent and not returned. It has an imbalance
-  finding and a leak finding just when there's one of those to report.
+  balance, and ends with as many credits in flight as were spent and not returned. The channel gets
+  an imbalance finding just if there's such an event, and a leak finding, with that count, just if
+  any credits are left in flight.
 - Each cycle that the search returns is real: every channel in it waits on the next, whose credits
   are all in flight, and the last waits on the first.
 - Given two lists of findings, a comparison calls one new, gone or remaining exactly by whether the

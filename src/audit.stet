@@ -54,6 +54,17 @@ fn count_credits(channels: Channels) -> Credits {
 }
 
 fn hop_findings(name: Str, outcome: Outcome) -> List<Finding> {
+  claim result.filter(finding => finding.kind == :imbalance).map(finding => finding.event)
+    == if outcome.first_imbalance is some(first) { [first.event] } else { [] }
+
+  spec missing = outcome.channel.buffer - outcome.channel.held
+  claim result.count(finding => finding.kind == :leak) == if missing > 0 { 1 } else { 0 }
+  claim every finding in result {
+    if finding.kind == :leak { finding.count == missing }
+  }
+
+  claim every finding in result { finding.channels.size == 1 and finding.channels[0] == name }
+
   [
     imbalance(name, outcome),
     leak(name, outcome),
@@ -64,11 +75,6 @@ fn hop_findings(name: Str, outcome: Outcome) -> List<Finding> {
 }
 
 fn imbalance(name: Str, outcome: Outcome) -> Finding? {
-  claim match outcome.first_imbalance {
-    some(first) => result is some(finding) and finding.event == first.event
-    none => result is none
-  }
-
   first = try outcome.first_imbalance
   counts = "{first.logged_held} held plus {first.in_flight} in flight"
   detail = "The log's {counts} isn't the buffer's {outcome.channel.buffer}."
@@ -76,11 +82,6 @@ fn imbalance(name: Str, outcome: Outcome) -> Finding? {
 }
 
 fn leak(name: Str, outcome: Outcome) -> Finding? {
-  claim (result is none) == (outcome.channel.held == outcome.channel.buffer)
-  claim if result is some(finding) {
-    finding.count == outcome.channel.buffer - outcome.channel.held
-  }
-
   oldest = try outcome.channel.in_flight.first()
   count = outcome.channel.in_flight.size
   detail = "{count} of {outcome.channel.buffer.with_noun("credit", "credits")} never came back."

@@ -1,4 +1,5 @@
 // These tests run the real server beside an empty database, on a simulated network and clock.
+import error
 import json
 import keys { FakeKeys }
 import tasks
@@ -108,6 +109,16 @@ test "a designer's logs may fill their quota of bytes exactly" {
     expect upload(ann, "", "r1").status() == 201
     expect upload(ann, "", "r10").text_at("code") == "over_quota"
     expect upload(ann, "", "r2").status() == 201
+  })
+}
+
+test "the database refuses totals that don't add up" {
+  with_server(() => {
+    _ = upload(sign_up("ann"), deadlock)
+    with db.Pool = db.new_pool(), db.Db = test_db.of_scene() {
+      expect db.execute("update log set credits_held = 3, credits_in_flight = 2") == 1
+      expect db.execute("update log set credits_held = 4") fails error.Error { .. }
+    }
   })
 }
 
