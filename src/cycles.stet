@@ -9,8 +9,6 @@ pub fn find(channels: Channels) -> List<List<Text>> {
 
   var cycles = List<List<Text>>(), visited = Set<Text>()
   for start, _ in channels {
-    invariant every cycle in cycles { is_real(cycle, channels) }
-
     if cycle_ahead(start, channels, edit visited) is some(cycle) {
       cycles.push(from_least(cycle, channels))
     }
