@@ -42,6 +42,15 @@ pub fn Channel.apply(edit self, action: Action, event: EventNumber) -> Bool {
     }
   }
 
+  // Credits come back oldest first.
+  claim if result {
+    match action {
+      :send => @in_flight.items() == (old @in_flight).items() + [event]
+      :return_credit => @in_flight.items() == (old @in_flight).items()[1..]
+      :wait_on(_) => @in_flight.items() == (old @in_flight).items()
+    }
+  }
+
   match action {
     :send => {
       if @held == 0 { return false }

@@ -1,6 +1,6 @@
 // Replays one hop of a path. A channel's counts depend only on its own events, so each hop is
 // replayed by itself.
-import ./channel { Action, BufferSize, Channel, EventNumber }
+import ./channel { Action, BufferSize, Channel, EventNumber, Wait }
 
 // `logged_held` is the sender's own counter just after the event, if the log has it.
 pub data Event { number: EventNumber, action: Action, logged_held: Int? = none }
@@ -13,16 +13,24 @@ pub data Outcome { channel: Channel, first_imbalance: Imbalance?, refused: List<
 pub fn replay(buffer: BufferSize, events: [Event]) -> Outcome {
   claim result.channel.buffer == buffer
   claim result.channel.in_flight.size == in_flight_after(buffer, events)
+  claim result.channel.in_flight.items() == unreturned_sends(buffer, events)
+  claim result.channel.wait == wait_after(buffer, events)
   claim result.refused == refused_among(buffer, events)
   claim is_first_imbalance(result.first_imbalance, buffer, events)
 
   // No credit comes from nowhere, or vanishes.
   claim result.channel.in_flight.size == net_sends(events) - net_sends(result.refused)
 
+  // A channel is never left waiting on a wait that isn't in its log, or that has ended.
+  claim if result.channel.wait is some(wait) { still_stands(wait, events) }
+
   var channel = Channel(buffer), first_imbalance: Imbalance? = none, refused = List<Event>()
   for at, event in events {
     invariant channel.buffer == buffer
     invariant channel.in_flight.size == in_flight_after(buffer, events[..at])
+    invariant channel.in_flight.items() == unreturned_sends(buffer, events[..at])
+    invariant channel.wait == wait_after(buffer, events[..at])
+    invariant if channel.wait is some(wait) { still_stands(wait, events[..at]) }
     invariant refused == refused_among(buffer, events[..at])
     invariant is_first_imbalance(first_imbalance, buffer, events[..at])
     invariant channel.in_flight.size == net_sends(events[..at]) - net_sends(refused)
@@ -66,6 +74,50 @@ spec fn in_flight_after(buffer: Int, events: [Event]) -> Int {
   last = events.last() else return 0
   before = in_flight_after(buffer, events[..events.size - 1])
   if is_refused(last.action, buffer, before) { before } else { before + credits_spent(last.action) }
+}
+
+// The numbers of the sends that weren't refused.
+spec fn applied_sends(buffer: Int, events: [Event]) -> [EventNumber] {
+  claim 0 <= in_flight_after(buffer, events) <= result.size
+
+  last = events.last() else return []
+  earlier = events[..events.size - 1]
+  sends = applied_sends(buffer, earlier)
+  if last.action is :send and not is_refused(:send, buffer, in_flight_after(buffer, earlier)) {
+    sends + [last.number]
+  } else {
+    sends
+  }
+}
+
+// Credits come back oldest first, so those still in flight are the latest sends'.
+spec fn unreturned_sends(buffer: Int, events: [Event]) -> [EventNumber] {
+  sends = applied_sends(buffer, events)
+  sends[sends.size - in_flight_after(buffer, events)..]
+}
+
+// A wait needs a flit, and lasts until the channel's next return or wait.
+spec fn wait_after(buffer: Int, events: [Event]) -> Wait? {
+  last = events.last() else return none
+  earlier = events[..events.size - 1]
+  match last.action {
+    :send => wait_after(buffer, earlier)
+    :return_credit => none
+    :wait_on(on) => if in_flight_after(buffer, earlier) > 0 {
+      Wait { on, since: last.number }
+    } else {
+      none
+    }
+  }
+}
+
+// The wait is one of the events, and only sends come after it.
+spec fn still_stands(wait: Wait, events: [Event]) -> Bool {
+  any at in 0..events.size {
+    events[at].number == wait.since
+      and events[at].action == :wait_on(wait.on)
+      and every later in at + 1..events.size { events[later].action is :send }
+  }
 }
 
 spec fn refused_among(buffer: Int, events: [Event]) -> [Event] {
