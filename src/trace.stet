@@ -31,15 +31,24 @@ pub data Hop { declared: Declared, events: List<Event> }
 // Returns each channel's events, in the log's order. Fails with 400 if the log contradicts its own
 // list of channels.
 pub fn Trace.hops(self) -> Map<Text, Hop> {
+  claim succeeds == is_well_formed(self)
+  claim if succeeds { are_hops_of(result, @channels, @events) }
+
   error.check(1 <= @channels.size <= max_channels, "a log needs 1 to {max_channels} channels")
 
   var hops = Map<Text, Hop>()
   for at, declared in @channels {
+    invariant are_hops_of(hops, @channels[..at], [])
+    invariant @channels[..at].all_distinct(each => each.name)
+
     error.check(not hops.has(declared.name), "channel {at + 1} has the name of an earlier one")
     hops[declared.name] = Hop { declared, events: [] }
   }
 
   for at, logged in @events {
+    invariant are_hops_of(hops, @channels, @events[..at])
+    invariant every earlier in @events[..at] { fits(earlier, @channels) }
+
     number = at + 1
     hop = hops.get(logged.channel)
       else fail error.bad_request("event {number} is on a channel that isn't declared")
@@ -69,4 +78,55 @@ fn Logged.action(self, number: EventNumber, own: Declared, hops: Map<Text, Hop>)
       :wait_on(on)
     }
   }
+}
+
+// ## What a log says
+
+pub spec fn is_well_formed(trace: Trace) -> Bool {
+  1 <= trace.channels.size <= 5_000
+    and trace.channels.all_distinct(each => each.name)
+    and every logged in trace.events { fits(logged, trace.channels) }
+}
+
+// The event is on a declared channel. Only a wait names another, which is a next hop.
+spec fn fits(logged: Logged, channels: [Declared]) -> Bool {
+  any own in channels {
+    own.name == logged.channel
+      and if logged.event is :wait {
+        any next in channels { logged.on == next.name and next.from == own.to }
+      } else {
+        logged.on is none
+      }
+  }
+}
+
+spec fn action_of(logged: Logged) -> Action {
+  match logged.event {
+    :send => :send
+    :return_credit => :return_credit
+    :wait => :wait_on(logged.on else "")
+  }
+}
+
+// A channel's own events, each once and in order, with its place in the log and its counter.
+pub spec fn events_on(name: Str, log: [Logged]) -> [Event] {
+  require log.size <= Int.max_value()
+
+  last = log.last() else return []
+  earlier = events_on(name, log[..log.size - 1])
+  if last.channel != name { return earlier }
+  earlier + [Event { number: log.size, action: action_of(last), logged_held: last.held }]
+}
+
+pub spec fn are_hops_of(hops: Map<Text, Hop>, channels: [Declared], log: [Logged]) -> Bool {
+  require log.size <= Int.max_value()
+
+  (every declared in channels {
+    hops.get(declared.name) is some(hop) and hop.declared == declared
+  })
+    and every name, hop in hops {
+      channels.has(hop.declared)
+        and hop.declared.name == name
+        and hop.events == events_on(name, log)
+    }
 }
