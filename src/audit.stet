@@ -4,7 +4,7 @@ import maps
 import sql { Row }
 import ./channel { Action, EventNumber }
 import ./cycles { Channels }
-import ./replay { Outcome }
+import ./replay { Event, Outcome }
 import ./trace { Trace }
 
 pub type Kind = imbalance | leak | cycle | refused_send | refused_return | refused_wait
@@ -60,9 +60,25 @@ fn hop_findings(name: Str, outcome: Outcome) -> List<Finding> {
   spec missing = outcome.channel.buffer - outcome.channel.held
   claim result.count(finding => finding.kind == :leak) == if missing > 0 { 1 } else { 0 }
   claim every finding in result {
-    if finding.kind == :leak { finding.count == missing }
+    if finding.kind == :leak {
+      finding.count == missing and outcome.channel.in_flight.first() == finding.event
+    }
   }
 
+  claim every event in outcome.refused {
+    any finding in result { stands_for(finding.kind, event.action) }
+  }
+
+  claim every finding in result {
+    match finding.kind {
+      :imbalance => finding.count is none
+      :leak => true
+      :cycle => false
+      :refused_send | :refused_return | :refused_wait => sums_up(finding, outcome.refused)
+    }
+  }
+
+  claim result.all_distinct(finding => finding.kind)
   claim every finding in result { finding.channels.size == 1 and finding.channels[0] == name }
 
   [
@@ -96,6 +112,11 @@ table refusal_kind(action: Action) -> Kind {
 
 // One finding stands for them all, since a channel that has gone wrong may have thousands.
 fn refusals(name: Str, outcome: Outcome, kind: Kind, detail: Str) -> Finding? {
+  claim (result is not none) == any event in outcome.refused { stands_for(kind, event.action) }
+  claim if result is some(finding) {
+    finding.kind == kind and finding.channels == [name] and sums_up(finding, outcome.refused)
+  }
+
   refused = outcome.refused.filter(event => refusal_kind(event.action) == kind)
   first = try refused.first()
   Finding { kind, channels: [name], event: first.number, count: refused.size, detail }
@@ -106,4 +127,20 @@ fn cycle_finding(cycle: [Text], channels: Channels) -> Finding {
     else panic("each channel of a cycle waits")
   detail = "Each channel starves for the credits of the next, and the last for the first's."
   Finding { kind: :cycle, channels: cycle, event: last_wait, count: none, detail }
+}
+
+// ## What a finding means
+
+spec fn stands_for(kind: Kind, refused: Action) -> Bool {
+  match refused {
+    :send => kind == :refused_send
+    :return_credit => kind == :refused_return
+    :wait_on(_) => kind == :refused_wait
+  }
+}
+
+// The finding names the first of the refused events of its kind, and counts them.
+spec fn sums_up(finding: Finding, refused: [Event]) -> Bool {
+  own = refused.filter(event => stands_for(finding.kind, event.action))
+  own.size > 0 and finding.event == own[0].number and finding.count is some(n) and n == own.size
 }
