@@ -4,8 +4,10 @@ import maps
 import sql { Row }
 import ./channel { Action, EventNumber }
 import ./cycles { Channels }
-import ./replay { Event, Outcome }
-import ./trace { Trace }
+import ./replay {
+  Event, Outcome, always_balances, in_flight_after, refused_among, unreturned_sends,
+}
+import ./trace { Declared, Trace, events_on, is_well_formed }
 
 pub type Kind = imbalance | leak | cycle | refused_send | refused_return | refused_wait
 pub Kind is Json
@@ -31,10 +33,37 @@ pub Credits is Row {
 pub data Report { credits: Credits, findings: List<Finding> }
 
 pub fn audit(trace: Trace) -> Report {
+  claim succeeds == is_well_formed(trace)
+
+  // Nothing is flagged that didn't happen, and nothing that happened is left out.
+  claim if succeeds {
+    every finding in result.findings { is_true_of(finding, trace) }
+  }
+
+  claim if succeeds {
+    every declared in trace.channels { flags_all(result.findings, declared, trace) }
+  }
+
+  claim if succeeds {
+    every at in 1..result.findings.size {
+      result.findings[at - 1].event <= result.findings[at].event
+    }
+  }
+
+  hops = trace.hops()
   var channels = Channels(), findings = List<Finding>()
-  for name, hop in trace.hops() {
+  for name, hop in hops {
+    invariant every finding in findings { is_true_of(finding, trace) }
+    invariant every declared in trace.channels {
+      _rest.has(declared.name) or flags_all(findings, declared, trace)
+    }
+
     outcome = replay.replay(hop.declared.buffer, hop.events)
-    findings.append(hop_findings(name, outcome))
+    found = hop_findings(name, outcome)
+    prove every finding in found { is_true_of_hop(finding, hop.declared.buffer, hop.events) }
+    prove every finding in found { is_true_of(finding, trace) }
+    prove flags_all(found, hop.declared, trace)
+    findings.append(found)
     channels[name] = outcome.channel
   }
 
@@ -123,6 +152,8 @@ fn refusals(name: Str, outcome: Outcome, kind: Kind, detail: Str) -> Finding? {
 }
 
 fn cycle_finding(cycle: [Text], channels: Channels) -> Finding {
+  claim result.kind == :cycle
+
   last_wait = cycle.filter_map(name => channels[name].wait?.since).max()
     else panic("each channel of a cycle waits")
   detail = "Each channel starves for the credits of the next, and the last for the first's."
@@ -130,6 +161,53 @@ fn cycle_finding(cycle: [Text], channels: Channels) -> Finding {
 }
 
 // ## What a finding means
+
+spec fn is_true_of(finding: Finding, trace: Trace) -> Bool {
+  finding.kind == :cycle or any declared in trace.channels {
+    finding.channels == [declared.name]
+      and is_true_of_hop(finding, declared.buffer, events_on(declared.name, trace.events))
+  }
+}
+
+spec fn is_true_of_hop(finding: Finding, buffer: Int, events: [Event]) -> Bool {
+  match finding.kind {
+    :imbalance => finding.count is none and is_first_to_break(finding.event, buffer, events)
+    :leak => finding.count is some(count)
+      and count == in_flight_after(buffer, events)
+      and unreturned_sends(buffer, events).first() == finding.event
+    :cycle => false
+    :refused_send | :refused_return | :refused_wait =>
+      sums_up(finding, refused_among(buffer, events))
+  }
+}
+
+spec fn is_first_to_break(number: Int, buffer: Int, events: [Event]) -> Bool {
+  any at in 0..events.size {
+    events[at].number == number
+      and always_balances(buffer, events[..at])
+      and not always_balances(buffer, events[..at + 1])
+  }
+}
+
+// The channel is flagged for each kind of thing that went wrong on it.
+spec fn flags_all(findings: [Finding], declared: Declared, trace: Trace) -> Bool {
+  every kind: Kind {
+    if is_due(kind, declared.buffer, events_on(declared.name, trace.events)) {
+      any finding in findings { finding.kind == kind and finding.channels == [declared.name] }
+    }
+  }
+}
+
+spec fn is_due(kind: Kind, buffer: Int, events: [Event]) -> Bool {
+  match kind {
+    :imbalance => not always_balances(buffer, events)
+    :leak => in_flight_after(buffer, events) > 0
+    :cycle => false
+    :refused_send | :refused_return | :refused_wait => any event in refused_among(buffer, events) {
+      stands_for(kind, event.action)
+    }
+  }
+}
 
 spec fn stands_for(kind: Kind, refused: Action) -> Bool {
   match refused {

@@ -70,7 +70,7 @@ spec fn credits_spent(action: Action) -> Int {
 
 spec fn net_sends(events: [Event]) -> Int { events.sum(event => credits_spent(event.action)) }
 
-spec fn in_flight_after(buffer: Int, events: [Event]) -> Int {
+pub spec fn in_flight_after(buffer: Int, events: [Event]) -> Int {
   last = events.last() else return 0
   before = in_flight_after(buffer, events[..events.size - 1])
   if is_refused(last.action, buffer, before) { before } else { before + credits_spent(last.action) }
@@ -91,13 +91,13 @@ spec fn applied_sends(buffer: Int, events: [Event]) -> [EventNumber] {
 }
 
 // Credits come back oldest first, so those still in flight are the latest sends'.
-spec fn unreturned_sends(buffer: Int, events: [Event]) -> [EventNumber] {
+pub spec fn unreturned_sends(buffer: Int, events: [Event]) -> [EventNumber] {
   sends = applied_sends(buffer, events)
   sends[sends.size - in_flight_after(buffer, events)..]
 }
 
 // A wait needs a flit, and lasts until the channel's next return or wait.
-spec fn wait_after(buffer: Int, events: [Event]) -> Wait? {
+pub spec fn wait_after(buffer: Int, events: [Event]) -> Wait? {
   last = events.last() else return none
   earlier = events[..events.size - 1]
   match last.action {
@@ -120,7 +120,7 @@ spec fn still_stands(wait: Wait, events: [Event]) -> Bool {
   }
 }
 
-spec fn refused_among(buffer: Int, events: [Event]) -> [Event] {
+pub spec fn refused_among(buffer: Int, events: [Event]) -> [Event] {
   last = events.last() else return []
   earlier = events[..events.size - 1]
   refused = refused_among(buffer, earlier)
@@ -132,7 +132,7 @@ spec fn refused_among(buffer: Int, events: [Event]) -> [Event] {
 }
 
 // Whether the sender's counter and the credits in flight add up to the buffer after each event.
-spec fn always_balances(buffer: Int, events: [Event]) -> Bool {
+pub spec fn always_balances(buffer: Int, events: [Event]) -> Bool {
   last = events.last() else return true
   if last.logged_held is some(held) and held + in_flight_after(buffer, events) != buffer {
     return false
@@ -141,7 +141,7 @@ spec fn always_balances(buffer: Int, events: [Event]) -> Bool {
   always_balances(buffer, events[..events.size - 1])
 }
 
-spec fn is_first_imbalance(flagged: Imbalance?, buffer: Int, events: [Event]) -> Bool {
+pub spec fn is_first_imbalance(flagged: Imbalance?, buffer: Int, events: [Event]) -> Bool {
   imbalance = flagged else return always_balances(buffer, events)
   any at in 0..events.size {
     always_balances(buffer, events[..at])
