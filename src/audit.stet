@@ -2,10 +2,10 @@
 import json { Json }
 import maps
 import sql { Row }
-import ./channel { Action, EventNumber }
-import ./cycles { Channels }
+import ./channel { Action, EventNumber, Wait }
+import ./cycles { Channels, covers, is_real, starts_at_least, starves_for }
 import ./replay {
-  Event, Outcome, always_balances, in_flight_after, refused_among, unreturned_sends,
+  Event, Outcome, always_balances, in_flight_after, refused_among, unreturned_sends, wait_after,
 }
 import ./trace { Declared, Trace, events_on, is_well_formed }
 
@@ -45,6 +45,12 @@ pub fn audit(trace: Trace) -> Report {
   }
 
   claim if succeeds {
+    every cycle: List<Text> {
+      if is_deadlock(cycle, trace) { flags_cycle(result.findings, cycle) }
+    }
+  }
+
+  claim if succeeds {
     every at in 1..result.findings.size {
       result.findings[at - 1].event <= result.findings[at].event
     }
@@ -58,6 +64,11 @@ pub fn audit(trace: Trace) -> Report {
       _rest.has(declared.name) or flags_all(findings, declared, trace)
     }
 
+    invariant every name_done, _ in channels { hops.has(name_done) }
+    invariant every declared in trace.channels {
+      _rest.has(declared.name) or ends_as_logged(channels, declared, trace)
+    }
+
     outcome = replay.replay(hop.declared.buffer, hop.events)
     found = hop_findings(name, outcome)
     prove every finding in found { is_true_of_hop(finding, hop.declared.buffer, hop.events) }
@@ -67,7 +78,28 @@ pub fn audit(trace: Trace) -> Report {
     channels[name] = outcome.channel
   }
 
-  for cycle in cycles.find(channels) { findings.push(cycle_finding(cycle, channels)) }
+  prove is_end_of(channels, trace)
+  prove every cycle: List<Text> { is_real(cycle, channels) == is_deadlock(cycle, trace) } by {
+    real_is_deadlock(cycle, channels, trace)
+  }
+
+  found_cycles = cycles.find(channels)
+  for at, cycle in found_cycles {
+    invariant every finding in findings { is_true_of(finding, trace) }
+    invariant every declared in trace.channels { flags_all(findings, declared, trace) }
+    invariant every done in found_cycles[..at] {
+      any finding in findings { finding.kind == :cycle and finding.channels == done }
+    }
+
+    finding = cycle_finding(cycle, channels)
+    prove every name in cycle { channels.get(name)?.wait == last_wait(name, trace) } by {
+      waits_agree(name, channels, trace)
+    }
+
+    prove is_true_of(finding, trace)
+    findings.push(finding)
+  }
+
   findings.sort_by(finding => finding.event)
   Report { credits: count_credits(channels), findings }
 }
@@ -152,18 +184,23 @@ fn refusals(name: Str, outcome: Outcome, kind: Kind, detail: Str) -> Finding? {
 }
 
 fn cycle_finding(cycle: [Text], channels: Channels) -> Finding {
-  claim result.kind == :cycle
+  claim result.kind == :cycle and result.channels == cycle and result.count is none
+  claim any name in cycle { channels.get(name)?.wait?.since == result.event }
+  claim every name in cycle {
+    if channels.get(name)?.wait is some(wait) { wait.since <= result.event }
+  }
 
-  last_wait = cycle.filter_map(name => channels[name].wait?.since).max()
+  latest = cycle.filter_map(name => channels[name].wait?.since).max()
     else panic("each channel of a cycle waits")
   detail = "Each channel starves for the credits of the next, and the last for the first's."
-  Finding { kind: :cycle, channels: cycle, event: last_wait, count: none, detail }
+  Finding { kind: :cycle, channels: cycle, event: latest, count: none, detail }
 }
 
 // ## What a finding means
 
 spec fn is_true_of(finding: Finding, trace: Trace) -> Bool {
-  finding.kind == :cycle or any declared in trace.channels {
+  if finding.kind == :cycle { return is_true_cycle(finding, trace) }
+  any declared in trace.channels {
     finding.channels == [declared.name]
       and is_true_of_hop(finding, declared.buffer, events_on(declared.name, trace.events))
   }
@@ -221,4 +258,86 @@ spec fn stands_for(kind: Kind, refused: Action) -> Bool {
 spec fn sums_up(finding: Finding, refused: [Event]) -> Bool {
   own = refused.filter(event => stands_for(finding.kind, event.action))
   own.size > 0 and finding.event == own[0].number and finding.count is some(n) and n == own.size
+}
+
+// ## What makes a cycle real, in the log's own terms
+
+// The finding's event is the latest of the cycle's waits.
+spec fn is_true_cycle(finding: Finding, trace: Trace) -> Bool {
+  is_deadlock(finding.channels, trace)
+    and starts_at_least(finding.channels)
+    and finding.count is none
+    and (any name in finding.channels { last_wait(name, trace)?.since == finding.event })
+    and every name in finding.channels {
+      if last_wait(name, trace) is some(wait) { wait.since <= finding.event }
+    }
+}
+
+spec fn flags_cycle(findings: [Finding], cycle: [Text]) -> Bool {
+  any finding in findings { finding.kind == :cycle and covers(finding.channels, cycle) }
+}
+
+spec fn is_deadlock(cycle: [Text], trace: Trace) -> Bool {
+  cycle.size > 0
+    and cycle.all_distinct(name => name)
+    and (every at in 1..cycle.size { ends_starving(cycle[at - 1], cycle[at], trace) })
+    and ends_starving(cycle[cycle.size - 1], cycle[0], trace)
+}
+
+// The log ends with `name` waiting on `next`, all of whose credits are in flight.
+spec fn ends_starving(name: Str, next: Str, trace: Trace) -> Bool {
+  last_wait(name, trace) is some(wait) and wait.on == next and any holder in trace.channels {
+    holder.name == next
+      and in_flight_after(holder.buffer, events_on(next, trace.events)) == holder.buffer
+  }
+}
+
+spec fn last_wait(name: Str, trace: Trace) -> Wait? {
+  declared = try trace.channels.first_where(each => each.name == name)
+  wait_after(declared.buffer, events_on(name, trace.events))
+}
+
+// ## From the replayed channels back to the log
+
+spec fn ends_as_logged(channels: Channels, declared: Declared, trace: Trace) -> Bool {
+  events = events_on(declared.name, trace.events)
+  channels.get(declared.name) is some(channel)
+    and channel.buffer == declared.buffer
+    and channel.in_flight.size == in_flight_after(declared.buffer, events)
+    and channel.wait == wait_after(declared.buffer, events)
+}
+
+spec fn is_end_of(channels: Channels, trace: Trace) -> Bool {
+  (every declared in trace.channels { ends_as_logged(channels, declared, trace) })
+    and every name, _ in channels {
+      any declared in trace.channels { declared.name == name }
+    }
+}
+
+proof fn waits_agree(name: Str, channels: Channels, trace: Trace) {
+  require is_end_of(channels, trace)
+  claim channels.get(name)?.wait == last_wait(name, trace)
+}
+
+proof fn starving_agrees(name: Str, next: Str, channels: Channels, trace: Trace) {
+  require is_end_of(channels, trace)
+  claim starves_for(name, next, channels) == ends_starving(name, next, trace)
+
+  waits_agree(name, channels, trace)
+}
+
+proof fn real_is_deadlock(cycle: [Text], channels: Channels, trace: Trace) {
+  require is_end_of(channels, trace)
+  claim is_real(cycle, channels) == is_deadlock(cycle, trace)
+
+  prove every at in 1..cycle.size {
+    starves_for(cycle[at - 1], cycle[at], channels)
+      == ends_starving(cycle[at - 1], cycle[at], trace)
+  } by {
+    starving_agrees(cycle[at - 1], cycle[at], channels, trace)
+  }
+
+  if cycle.size > 0 {
+    starving_agrees(cycle[cycle.size - 1], cycle[0], channels, trace)
+  }
 }
