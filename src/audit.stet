@@ -50,6 +50,12 @@ pub fn audit(trace: Trace) -> Report {
     }
   }
 
+  // A comparison tells findings apart by their kind and channels.
+  claim if succeeds {
+    result.findings.all_distinct(finding => (finding.kind, finding.channels))
+  }
+
+  claim if succeeds { are_totals_of(result.credits, trace) }
   claim if succeeds {
     every at in 1..result.findings.size {
       result.findings[at - 1].event <= result.findings[at].event
@@ -64,6 +70,14 @@ pub fn audit(trace: Trace) -> Report {
       _rest.has(declared.name) or flags_all(findings, declared, trace)
     }
 
+    invariant findings.all_distinct(finding => (finding.kind, finding.channels))
+    invariant every finding in findings {
+      finding.kind != :cycle and finding.channels.size == 1 and not _rest.has(finding.channels[0])
+    }
+
+    invariant every done, _ in channels { not _rest.has(done) }
+    invariant channels.size + _rest.size() == hops.size
+    invariant channels.keys() == hops.keys()[..channels.size]
     invariant every name_done, _ in channels { hops.has(name_done) }
     invariant every declared in trace.channels {
       _rest.has(declared.name) or ends_as_logged(channels, declared, trace)
@@ -87,6 +101,11 @@ pub fn audit(trace: Trace) -> Report {
   for at, cycle in found_cycles {
     invariant every finding in findings { is_true_of(finding, trace) }
     invariant every declared in trace.channels { flags_all(findings, declared, trace) }
+    invariant findings.all_distinct(finding => (finding.kind, finding.channels))
+    invariant every finding in findings {
+      finding.kind != :cycle or found_cycles[..at].has(finding.channels)
+    }
+
     invariant every done in found_cycles[..at] {
       any finding in findings { finding.kind == :cycle and finding.channels == done }
     }
@@ -97,15 +116,22 @@ pub fn audit(trace: Trace) -> Report {
     }
 
     prove is_true_of(finding, trace)
+    prove every earlier in found_cycles[..at] { not earlier.has(cycle[0]) }
+    prove not found_cycles[..at].has(cycle)
+    prove every other in findings { other.kind != :cycle or other.channels != cycle }
+    proof distinct_push(findings, finding, each => (each.kind, each.channels))
     findings.push(finding)
   }
 
   findings.sort_by(finding => finding.event)
+  proof totals_agree(channels, trace)
   Report { credits: count_credits(channels), findings }
 }
 
 fn count_credits(channels: Channels) -> Credits {
   claim result.held + result.in_flight == result.total
+  claim result.total == channels.values().sum(channel => channel.buffer)
+  claim result.in_flight == channels.values().sum(channel => channel.in_flight.size)
 
   Credits {
     total: Int(maps.sum(channels, channel => channel.buffer)),
@@ -260,6 +286,14 @@ spec fn sums_up(finding: Finding, refused: [Event]) -> Bool {
   own.size > 0 and finding.event == own[0].number and finding.count is some(n) and n == own.size
 }
 
+spec fn are_totals_of(credits: Credits, trace: Trace) -> Bool {
+  credits.total == trace.channels.sum(declared => declared.buffer)
+    and credits.in_flight == trace.channels.sum(
+      declared => in_flight_after(declared.buffer, events_on(declared.name, trace.events))
+    )
+    and credits.held + credits.in_flight == credits.total
+}
+
 // ## What makes a cycle real, in the log's own terms
 
 // The finding's event is the latest of the cycle's waits.
@@ -339,5 +373,18 @@ proof fn real_is_deadlock(cycle: [Text], channels: Channels, trace: Trace) {
 
   if cycle.size > 0 {
     starving_agrees(cycle[cycle.size - 1], cycle[0], channels, trace)
+  }
+}
+
+proof fn totals_agree(channels: Channels, trace: Trace) {
+  require is_end_of(channels, trace), channels.keys() == trace.channels.map(each => each.name)
+  claim channels.values().sum(channel => channel.buffer)
+    == trace.channels.sum(declared => declared.buffer)
+  claim channels.values().sum(channel => channel.in_flight.size) == trace.channels.sum(
+    declared => in_flight_after(declared.buffer, events_on(declared.name, trace.events))
+  )
+
+  prove every at, declared in trace.channels {
+    identical(channels.values()[at], channels[declared.name])
   }
 }

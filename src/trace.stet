@@ -33,12 +33,14 @@ pub data Hop { declared: Declared, events: List<Event> }
 pub fn Trace.hops(self) -> Map<Text, Hop> {
   claim succeeds == is_well_formed(self)
   claim if succeeds { are_hops_of(result, @channels, @events) }
+  claim if succeeds { result.keys() == @channels.map(each => each.name) }
 
   error.check(1 <= @channels.size <= max_channels, "a log needs 1 to {max_channels} channels")
 
   var hops = Map<Text, Hop>()
   for at, declared in @channels {
     invariant are_hops_of(hops, @channels[..at], [])
+    invariant hops.keys() == @channels[..at].map(each => each.name)
     invariant @channels[..at].all_distinct(each => each.name)
 
     error.check(not hops.has(declared.name), "channel {at + 1} has the name of an earlier one")
@@ -47,6 +49,7 @@ pub fn Trace.hops(self) -> Map<Text, Hop> {
 
   for at, logged in @events {
     invariant are_hops_of(hops, @channels, @events[..at])
+    invariant hops.keys() == @channels.map(each => each.name)
     invariant every earlier in @events[..at] { fits(earlier, @channels) }
 
     number = at + 1
