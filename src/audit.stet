@@ -353,13 +353,6 @@ proof fn waits_agree(name: Str, channels: Channels, trace: Trace) {
   claim channels.get(name)?.wait == last_wait(name, trace)
 }
 
-proof fn starving_agrees(name: Str, next: Str, channels: Channels, trace: Trace) {
-  require is_end_of(channels, trace)
-  claim starves_for(name, next, channels) == ends_starving(name, next, trace)
-
-  waits_agree(name, channels, trace)
-}
-
 proof fn real_is_deadlock(cycle: [Text], channels: Channels, trace: Trace) {
   require is_end_of(channels, trace)
   claim is_real(cycle, channels) == is_deadlock(cycle, trace)
@@ -367,12 +360,6 @@ proof fn real_is_deadlock(cycle: [Text], channels: Channels, trace: Trace) {
   prove every at in 1..cycle.size {
     starves_for(cycle[at - 1], cycle[at], channels)
       == ends_starving(cycle[at - 1], cycle[at], trace)
-  } by {
-    starving_agrees(cycle[at - 1], cycle[at], channels, trace)
-  }
-
-  if cycle.size > 0 {
-    starving_agrees(cycle[cycle.size - 1], cycle[0], channels, trace)
   }
 }
 

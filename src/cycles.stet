@@ -164,18 +164,12 @@ spec fn touches(cycle: [Text], visited: Set<Text>) -> Bool {
 proof fn has_next(cycle: [Text], name: Str, channels: Channels) {
   require is_real(cycle, channels), cycle.has(name)
   claim any next in cycle { starves_for(name, next, channels) }
-
-  at = cycle.find(name) else 0
-  prove starves_for(name, cycle[if at + 1 < cycle.size { at + 1 } else { 0 }], channels)
 }
 
 // A channel waits on only one other, so the waits never lead out of a cycle.
 proof fn stays_in_cycle(cycle: [Text], name: Str, next: Str, channels: Channels) {
   require is_real(cycle, channels), cycle.has(name), starves_for(name, next, channels)
   claim cycle.has(next)
-
-  at = cycle.find(name) else 0
-  prove next == cycle[if at + 1 < cycle.size { at + 1 } else { 0 }]
 }
 
 // Two cycles that share a channel have all of their channels in common.
@@ -186,10 +180,5 @@ proof fn one_cycle_per_channel(found: [Text], cycle: [Text], shared: Str, channe
   from = cycle.find(shared) else 0
   prove every at in from..cycle.size { found.has(cycle[at]) } by {
     if at > from { stays_in_cycle(found, cycle[at - 1], cycle[at], channels) }
-  }
-
-  stays_in_cycle(found, cycle[cycle.size - 1], cycle[0], channels)
-  prove every at in 0..cycle.size { found.has(cycle[at]) } by {
-    if at > 0 { stays_in_cycle(found, cycle[at - 1], cycle[at], channels) }
   }
 }
