@@ -54,6 +54,7 @@ fn cycle_ahead(start: Str, channels: Channels, edit visited: Set<Text>) -> List<
 
   var walked = List<Text>(), name: Text = start
   while not visited.has(name) {
+    decreases channels.keys().count(each => not visited.has(each))
     invariant is_chain(walked, channels)
     invariant walked.is_empty() or starves_for(walked[walked.size - 1], name, channels)
     invariant walked.all_distinct(each => each)

@@ -1,0 +1,177 @@
+// What a report has to say of its log. This is only for the claims, and none of it runs.
+part of audit
+
+// ## What a finding means
+
+spec fn is_true_of(finding: Finding, trace: Trace) -> Bool {
+  if finding.kind == :cycle { return is_true_cycle(finding, trace) }
+  any declared in trace.channels {
+    finding.channels == [declared.name]
+      and is_true_of_hop(finding, declared.buffer, events_on(declared.name, trace.events))
+  }
+}
+
+spec fn is_true_of_hop(finding: Finding, buffer: Int, events: [Event]) -> Bool {
+  match finding.kind {
+    :imbalance => finding.count is none and is_first_to_break(finding.event, buffer, events)
+    :leak => finding.count is some(count)
+      and count == in_flight_after(buffer, events)
+      and unreturned_sends(buffer, events).first() == finding.event
+    :cycle => false
+    :refused_send | :refused_return | :refused_wait =>
+      sums_up(finding, refused_among(buffer, events))
+  }
+}
+
+spec fn is_first_to_break(number: Int, buffer: Int, events: [Event]) -> Bool {
+  any at in 0..events.size {
+    events[at].number == number
+      and always_balances(buffer, events[..at])
+      and not always_balances(buffer, events[..at + 1])
+  }
+}
+
+// The channel is flagged for each kind of thing that went wrong on it.
+spec fn flags_all(findings: [Finding], declared: Declared, trace: Trace) -> Bool {
+  every kind: Kind {
+    if is_due(kind, declared.buffer, events_on(declared.name, trace.events)) {
+      any finding in findings { finding.kind == kind and finding.channels == [declared.name] }
+    }
+  }
+}
+
+spec fn is_due(kind: Kind, buffer: Int, events: [Event]) -> Bool {
+  match kind {
+    :imbalance => not always_balances(buffer, events)
+    :leak => in_flight_after(buffer, events) > 0
+    :cycle => false
+    :refused_send | :refused_return | :refused_wait => any event in refused_among(buffer, events) {
+      stands_for(kind, event.action)
+    }
+  }
+}
+
+spec fn stands_for(kind: Kind, refused: Action) -> Bool {
+  match refused {
+    :send => kind == :refused_send
+    :return_credit => kind == :refused_return
+    :wait_on(_) => kind == :refused_wait
+  }
+}
+
+// The finding names the first of the refused events of its kind, and counts them.
+spec fn sums_up(finding: Finding, refused: [Event]) -> Bool {
+  own = refused.filter(event => stands_for(finding.kind, event.action))
+  own.size > 0 and finding.event == own[0].number and finding.count is some(n) and n == own.size
+}
+
+spec fn are_totals_of(credits: Credits, trace: Trace) -> Bool {
+  credits.total == trace.channels.sum(declared => declared.buffer)
+    and credits.in_flight == trace.channels.sum(
+      declared => in_flight_after(declared.buffer, events_on(declared.name, trace.events))
+    )
+    and credits.held + credits.in_flight == credits.total
+}
+
+// ## What makes a cycle real, in the log's own terms
+
+// The finding's event is the latest of the cycle's waits.
+spec fn is_true_cycle(finding: Finding, trace: Trace) -> Bool {
+  is_deadlock(finding.channels, trace)
+    and starts_at_least(finding.channels)
+    and finding.count is none
+    and (any name in finding.channels { last_wait(name, trace)?.since == finding.event })
+    and every name in finding.channels {
+      if last_wait(name, trace) is some(wait) { wait.since <= finding.event }
+    }
+}
+
+spec fn flags_cycle(findings: [Finding], cycle: [Text]) -> Bool {
+  any finding in findings { finding.kind == :cycle and covers(finding.channels, cycle) }
+}
+
+spec fn is_deadlock(cycle: [Text], trace: Trace) -> Bool {
+  cycle.size > 0
+    and cycle.all_distinct(name => name)
+    and (every at in 1..cycle.size { ends_starving(cycle[at - 1], cycle[at], trace) })
+    and ends_starving(cycle[cycle.size - 1], cycle[0], trace)
+}
+
+// The log ends with `name` waiting on `next`, all of whose credits are in flight.
+spec fn ends_starving(name: Str, next: Str, trace: Trace) -> Bool {
+  last_wait(name, trace) is some(wait) and wait.on == next and any holder in trace.channels {
+    holder.name == next
+      and in_flight_after(holder.buffer, events_on(next, trace.events)) == holder.buffer
+  }
+}
+
+spec fn last_wait(name: Str, trace: Trace) -> Wait? {
+  declared = try trace.channels.first_where(each => each.name == name)
+  wait_after(declared.buffer, events_on(name, trace.events))
+}
+
+// ## From the replayed channels back to the log
+
+spec fn ends_as_logged(channels: Channels, declared: Declared, trace: Trace) -> Bool {
+  events = events_on(declared.name, trace.events)
+  channels.get(declared.name) is some(channel)
+    and channel.buffer == declared.buffer
+    and channel.in_flight.size == in_flight_after(declared.buffer, events)
+    and channel.wait == wait_after(declared.buffer, events)
+}
+
+spec fn is_end_of(channels: Channels, trace: Trace) -> Bool {
+  (every declared in trace.channels { ends_as_logged(channels, declared, trace) })
+    and every name, _ in channels {
+      any declared in trace.channels { declared.name == name }
+    }
+}
+
+// The finding is a cycle's, and names the latest of its channels' waits.
+spec fn marks_latest_wait(finding: Finding, channels: Channels) -> Bool {
+  finding.kind == :cycle
+    and finding.count is none
+    and (any name in finding.channels { channels.get(name)?.wait?.since == finding.event })
+    and every name in finding.channels {
+      if channels.get(name)?.wait is some(wait) { wait.since <= finding.event }
+    }
+}
+
+proof fn waits_agree(name: Str, channels: Channels, trace: Trace) {
+  require is_end_of(channels, trace)
+  claim channels.get(name)?.wait == last_wait(name, trace)
+}
+
+proof fn real_is_deadlock(cycle: [Text], channels: Channels, trace: Trace) {
+  require is_end_of(channels, trace)
+  claim is_real(cycle, channels) == is_deadlock(cycle, trace)
+
+  prove every at in 1..cycle.size {
+    starves_for(cycle[at - 1], cycle[at], channels)
+      == ends_starving(cycle[at - 1], cycle[at], trace)
+  }
+}
+
+proof fn cycles_agree(channels: Channels, trace: Trace) {
+  require is_end_of(channels, trace)
+  claim every name: Text { channels.get(name)?.wait == last_wait(name, trace) } by {
+    waits_agree(name, channels, trace)
+  }
+
+  claim every cycle: List<Text> { is_real(cycle, channels) == is_deadlock(cycle, trace) } by {
+    real_is_deadlock(cycle, channels, trace)
+  }
+}
+
+proof fn totals_agree(channels: Channels, trace: Trace) {
+  require is_end_of(channels, trace), channels.keys() == trace.channels.map(each => each.name)
+  claim channels.values().sum(channel => channel.buffer)
+    == trace.channels.sum(declared => declared.buffer)
+  claim channels.values().sum(channel => channel.in_flight.size) == trace.channels.sum(
+    declared => in_flight_after(declared.buffer, events_on(declared.name, trace.events))
+  )
+
+  prove every at, declared in trace.channels {
+    identical(channels.values()[at], channels[declared.name])
+  }
+}
