@@ -1,7 +1,12 @@
-import ./samples { deadlock, on_ring }
+import random
+import ./model { Model }
+import ./samples { deadlock, on_ring, ring }
+import ./trace { EventKind }
 
-fn summary(events: Str) -> List<Text> {
-  audit(on_ring(events)).findings.map(finding => {
+fn summary(events: Str) -> List<Text> { summary_of(on_ring(events)) }
+
+fn summary_of(trace: Trace) -> List<Text> {
+  audit(trace).findings.map(finding => {
     count = finding.count.map(n => " x{n}") else ""
     "{finding.kind} {finding.channels.join(">")} at {finding.event}{count}"
   })
@@ -28,6 +33,24 @@ test "each channel's first imbalance is flagged" {
     == "The log's 1 held plus 1 in flight isn't the buffer's 1."
 }
 
+test "a finding's detail has its own numbers" {
+  findings = audit(on_ring("spur send -3")).findings
+  expect findings.map(finding => finding.detail) == [
+    "The log's -3 held plus 1 in flight isn't the buffer's 2.",
+    "1 of 2 credits never came back.",
+  ]
+}
+
+test "each kind of refusal says why" {
+  expect audit(on_ring("a return, a wait b, a send, a send, a return")).findings
+      .map(each => each.detail)
+    == [
+      "No credit was in flight to return.",
+      "No flit was in the buffer to wait.",
+      "The sender had no credit to spend.",
+    ]
+}
+
 test "refusals are counted by channel and kind" {
   expect summary("a return, a wait b, a send, a send, a send, a return, b return") == [
     "refused_return a at 1 x1",
@@ -47,16 +70,18 @@ test "a cycle that clears isn't reported" {
     == ["leak a at 1 x1", "leak c at 3 x1", "leak b at 8 x1"]
 }
 
-// ## A plain model, which takes the whole log in order and keeps only counters
+// ## Against the plain model
 
 type Place = a | b | c | spur
-type Counter = unlogged | right | one_over
-type Move = send | give_back | wait
-data Step { place: Place, move: Move, counter: Counter, takes_spur: Bool }
 
-data Tally { buffer: Int, sends: List<Int> = [], returns: Int = 0, on: Text = "", since: Int = 0 }
+table Counter | error: Int? {
+  unlogged    | none
+  right       | 0
+  one_over    | 1
+  one_under   | -1
+}
 
-fn Tally.in_flight(self) -> Int { @sends.size - @returns }
+data Step { place: Place, event: EventKind, counter: Counter, takes_spur: Bool }
 
 table next_on_ring(place: Place, takes_spur: Bool) -> Str {
   :a    | true  => "spur"
@@ -66,62 +91,85 @@ table next_on_ring(place: Place, takes_spur: Bool) -> Str {
   :spur | _     => ""
 }
 
-test "an audit agrees with the plain model" (starts_stuck: Bool, generated: List<Step>) {
+test "an audit of the ring agrees with the plain model" (
+  starts_stuck: Bool,
+  generated: List<Step>,
+) {
   var steps = List<Step>()
   for place in [Place.a, Place.b, Place.c] {
-    for move in [Move.send, Move.wait] {
+    for event in [EventKind.send, EventKind.wait] {
       if starts_stuck {
-        steps.push(Step { place, move, counter: :right, takes_spur: false })
+        steps.push(Step { place, event, counter: :right, takes_spur: false })
       }
     }
   }
 
   // Nothing follows the spur, so it can't wait.
-  steps.append(generated.filter(step => step.place != :spur or step.move != :wait))
+  steps.append(generated.filter(step => step.place != :spur or step.event != :wait))
 
-  var tallies = Map.of(Place.all, place => {
-    (place.name, Tally { buffer: if place == :spur { 2 } else { 1 } })
-  })
+  var model = Model(ring())
+  for step in steps {
+    next = next_on_ring(step.place, step.takes_spur)
+    model.log(step.place.name, step.event, next, step.counter.error)
+  }
 
-  var events = List<Text>(), refused = Map<Text, List<Int>>(), broken = Map<Text, Int>()
-  for at, step in steps {
-    (name, number, next) = (step.place.name, at + 1, next_on_ring(step.place, step.takes_spur))
-    edit tally = tallies[name]
-    word = if step.move == :give_back { "return" } else { step.move.name }
-    if tally.in_flight() == if step.move == :send { tally.buffer } else { 0 } {
-      refused.get_or_insert("refused_{word} {name}", []).push(number)
+  expect summary_of(model.trace).sorted() == model.findings().sorted()
+}
+
+// Up to 16 channels between up to 4 nodes, so they branch, merge and loop. In some logs the buffers
+// mostly drain, and in others they fill up and deadlock.
+fn random_log(seed: u64) -> Model {
+  var rng = random.new(seed)
+  nodes = 1 + rng.below(4)
+  var channels = List<Declared>()
+  for at in 0..1 + rng.below(16) {
+    (from, to) = (rng.below(nodes), rng.below(nodes))
+    channels.push(Declared {
+      name: "c{at}",
+      from: "n{from}",
+      to: "n{to}",
+      buffer: 1 + rng.below(6),
+    })
+  }
+
+  rng.shuffle(edit channels)
+  returns_in_ten = rng.below(6)
+  var model = Model(channels)
+  for _ in 0..rng.below(30 * channels.size) {
+    own = channels[rng.below(channels.size)]
+    next = rng.choice(channels.filter(other => other.from == own.to))?.name else ""
+    roll = rng.below(10)
+    event: EventKind = if roll < returns_in_ten {
+      :return_credit
+    } else if roll >= 7 and next != "" {
+      :wait
     } else {
-      match step.move {
-        :send => tally.sends.push(number)
-        :give_back => {
-          tally.returns += 1
-          tally.on = ""
-        }
-        :wait => {
-          tally.on = next
-          tally.since = number
-        }
-      }
+      :send
     }
 
-    held = tally.buffer - tally.in_flight() + if step.counter == :one_over { 1 } else { 0 }
-    if step.counter == :one_over and not broken.has(name) { broken[name] = number }
-    on = if step.move == :wait { next } else { "" }
-    events.push("{name} {word} {on} {if step.counter == :unlogged { "" } else { "{held}" }}")
-  }
-
-  var expected = broken.map((name, number) => "imbalance {name} at {number}")
-  for what, numbers in refused { expected.push("{what} at {numbers[0]} x{numbers.size}") }
-  for name, tally in tallies {
-    if tally.in_flight() > 0 {
-      expected.push("leak {name} at {tally.sends[tally.returns]} x{tally.in_flight()}")
+    counter_error: Int? = match rng.below(20) {
+      0 => rng.below(15) - 7
+      1..=9 => 0
+      else => none
     }
+
+    model.log(own.name, event, next, counter_error)
   }
 
-  (a, b, c) = (tallies["a"], tallies["b"], tallies["c"])
-  if a.on == "b" and b.on == "c" and c.on == "a" {
-    expected.push("cycle a>b>c at {max(a.since, max(b.since, c.since))}")
-  }
+  model
+}
 
-  expect summary(events.join(",")).sorted() == expected.sorted()
+test "an audit of any network agrees with the plain model" (seed: u64) {
+  model = random_log(seed)
+  expect summary_of(model.trace).sorted() == model.findings().sorted()
+}
+
+test "random logs have each kind of finding, several cycles, long ones and low counters" {
+  reports = List.filled_by(200, seed => audit(random_log(u64(seed)).trace).findings)
+  expect reports.any(found => found.count(finding => finding.kind == :cycle) >= 3)
+
+  findings = reports.flat_map(found => found)
+  expect Kind.all.all(kind => findings.any(finding => finding.kind == kind))
+  expect findings.any(finding => finding.channels.size >= 5)
+  expect findings.any(finding => finding.detail.starts_with("The log's -"))
 }

@@ -1,0 +1,86 @@
+// A plain model of an audit, which takes the whole log in order and keeps only counters. It writes
+// the log as it goes, so that a logged counter can be right, or out by a chosen amount.
+import ./trace { Declared, EventKind, Logged, Trace }
+
+data Tally { buffer: Int, sends: List<Int> = [], returns: Int = 0, on: Text = "", since: Int = 0 }
+
+fn Tally.in_flight(self) -> Int { @sends.size - @returns }
+
+pub type Model {
+  pub readonly trace: Trace,
+  tallies: Map<Text, Tally>,
+  refused: Map<Text, List<Int>> = Map(),
+  broken: Map<Text, Text> = Map(),
+}
+
+pub fn Model.new(channels: [Declared]) -> Model {
+  Model {
+    trace: Trace { design: "model", revision: "r1", channels, events: [] },
+    tallies: Map.of(channels, each => (each.name, Tally { buffer: each.buffer })),
+  }
+}
+
+// Only a wait uses `next`. If there's a `counter_error`, the event has a counter that's out by it.
+pub fn Model.log(edit self, name: Str, event: EventKind, next: Str, counter_error: Int?) {
+  number = @trace.events.size + 1
+  edit tally = @tallies[name]
+  if tally.in_flight() == if event == :send { tally.buffer } else { 0 } {
+    word = if event == :return_credit { "return" } else { event.name }
+    @refused.get_or_insert("refused_{word} {name}", []).push(number)
+  } else {
+    match event {
+      :send => tally.sends.push(number)
+      :return_credit => {
+        tally.returns += 1
+        tally.on = ""
+      }
+      :wait => {
+        tally.on = next
+        tally.since = number
+      }
+    }
+  }
+
+  var logged = Logged { channel: name, event }
+  if event == :wait { logged.on = next }
+  if counter_error is some(error) {
+    held = tally.buffer - tally.in_flight() + error
+    logged.held = held
+    if error != 0 and not @broken.has(name) { @broken[name] = "imbalance {name} at {number}" }
+  }
+
+  @trace.events.push(logged)
+}
+
+// The findings, in no particular order, and worded as audit.tests words them.
+pub fn Model.findings(self) -> List<Text> {
+  var found = @broken.values()
+  for what, numbers in @refused { found.push("{what} at {numbers[0]} x{numbers.size}") }
+  for name, tally in @tallies {
+    if tally.in_flight() > 0 {
+      found.push("leak {name} at {tally.sends[tally.returns]} x{tally.in_flight()}")
+    }
+
+    if @cycle_through(name) is some(cycle) and cycle.all(other => name <= other) {
+      var latest = 0
+      for other in cycle { latest = max(latest, @tallies[other].since) }
+      found.push("cycle {cycle.join(">")} at {latest}")
+    }
+  }
+
+  found
+}
+
+// Follows the waits from `start`, and sees whether they come back to it.
+fn Model.cycle_through(self, start: Str) -> List<Text>? {
+  var cycle = List<Text>(), name: Text = start
+  for _ in 0..@tallies.size {
+    cycle.push(name)
+    name = @tallies[name].on
+    next = try @tallies.get(name)
+    if next.in_flight() < next.buffer { return none }
+    if name == start { return cycle }
+  }
+
+  none
+}
