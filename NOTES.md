@@ -26,6 +26,7 @@
    last waits on the first.
 6. A comparison never loses a finding, or calls one gone that's still there.
 7. Nobody sees my logs or findings unless I shared them, and nobody else changes them.
+8. A saved log's `finding_count` is the number of its saved findings.
 
 ## Other rules
 

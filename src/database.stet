@@ -1,5 +1,6 @@
 // The tables, and the accounts that are kept in them.
 import server/db
+import server/db_rules
 import server/idempotency_sql
 import server/members_sql
 import server/session_sql
@@ -58,5 +59,53 @@ pub Migrations is db.Schema {
         create index reviewer_by_member on reviewer (member_id, log_id)
         """,
     ),
+    // A list of flagged logs goes by `finding_count`. So triggers copy it beside their own tally of
+    // the log's findings, and the two have to agree at each commit.
+    //
+    // An upload only upserts its tally, which takes no read locks. Counting the rows, or keeping
+    // the tally in `log`, makes large uploads conflict with each other, until some fail with 503.
+    db.step(
+      "create_finding_tally",
+      """
+        create table finding_tally (
+          log_id bigint primary key references log on delete cascade,
+          stated bigint not null default 0,
+          saved bigint not null default 0);
+
+        create function tally_stated() returns trigger language plpgsql as $$
+          begin
+            insert into finding_tally (log_id, stated) values (new.id, new.finding_count)
+            on conflict (log_id) do update set stated = excluded.stated;
+            return null;
+          end $$;
+        create trigger tally_stated after insert or update on log
+          for each row execute function tally_stated();
+
+        create function tally_saved() returns trigger language plpgsql as $$
+          begin
+            if tg_op <> 'DELETE' then
+              insert into finding_tally (log_id, saved)
+              select log_id, count(*) from added group by log_id
+              on conflict (log_id) do update set saved = finding_tally.saved + excluded.saved;
+            end if;
+            if tg_op <> 'INSERT' then
+              update finding_tally set saved = saved - gone.n
+              from (select log_id, count(*) as n from removed group by log_id) gone
+              where finding_tally.log_id = gone.log_id;
+            end if;
+            return null;
+          end $$;
+        create trigger tally_inserts after insert on finding
+          referencing new table as added execute function tally_saved();
+        create trigger tally_updates after update on finding
+          referencing old table as removed new table as added execute function tally_saved();
+        create trigger tally_deletes after delete on finding
+          referencing old table as removed execute function tally_saved();
+
+        insert into finding_tally (log_id, stated, saved)
+        select id, finding_count, (select count(*) from finding where log_id = log.id) from log
+        """,
+    ).ignorable(),
+    db_rules.always("log_has_its_findings", "finding_tally", "stated = saved").ignorable(),
   ]
 }

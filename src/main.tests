@@ -2,6 +2,7 @@
 import error
 import json
 import keys { FakeKeys }
+import sql
 import tasks
 import server/access_test { Customer }
 import server/db { Schema }
@@ -119,6 +120,62 @@ test "the database refuses totals that don't add up" {
       expect db.execute("update log set credits_held = 3, credits_in_flight = 2") == 1
       expect db.execute("update log set credits_held = 4") fails error.Error { .. }
     }
+  })
+}
+
+// The database's complaint about a statement that no route sends.
+fn refusal_of(statement: sql.Statement) -> Text {
+  with db.Pool = db.new_pool(), db.Db = test_db.of_scene() {
+    _ = db.execute(statement) catch e { return "{e}" }
+  }
+
+  "accepted"
+}
+
+test "the database refuses a log that's out of step with its findings" {
+  with_server(() => {
+    ann = sign_up("ann")
+    _ = upload(ann, deadlock, "flagged")
+    _ = upload(ann, "", "clean")
+    for complaint in [
+      refusal_of("update log set finding_count = 0"),
+      refusal_of("delete from finding where kind = 'cycle'"),
+      refusal_of("update finding set log_id = (select id from log where revision = 'clean')"),
+      refusal_of("""
+        insert into finding (log_id, position, kind, channels, event, detail)
+        select id, 0, 'leak', array['a'], 1, '' from log where revision = 'clean'
+        """),
+      refusal_of("""
+        insert into log (
+          owner_id, design, revision, bytes, event_count, finding_count,
+          credits_total, credits_held, credits_in_flight)
+        select owner_id, design, 'empty', 0, 0, 1, 0, 0, 0 from log where revision = 'clean'
+        """),
+    ] {
+      expect complaint.contains("log_has_its_findings")
+    }
+
+    expect column(ann.get("/logs?flagged=true"), "revision") == ["flagged"]
+    expect refusal_of("delete from log") == "accepted"
+  })
+}
+
+test "a log from before the tally is held to its findings too" {
+  old_rows: [Sql] = [
+    "insert into st_member (id, name, stamp) values ('m', 'ann', '0')",
+    """
+      insert into log (
+        owner_id, design, revision, bytes, event_count, finding_count,
+        credits_total, credits_held, credits_in_flight)
+      values ('m', 'ring', 'r1', 0, 1, 1, 1, 0, 1)
+      """,
+    "insert into finding select id, 0, 'leak', array['a'], 1, 1, '' from log",
+  ]
+
+  test_db.run(main, database.Migrations.steps[..6], inserts: old_rows, () => {
+    expect refusal_of("delete from finding").contains("log_has_its_findings")
+    expect refusal_of("with gone as (delete from finding) update log set finding_count = 0")
+      == "accepted"
   })
 }
 
