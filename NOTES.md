@@ -14,6 +14,8 @@
   reported, since one that cleared wasn't a deadlock.
 - **Are engineers and designers the same people?** There's one kind of account, and anyone may sign
   up. A log belongs to whoever uploaded it, who can let other accounts read it.
+- **Is the number of uploads private?** No. Logs are numbered by one counter, which also orders a
+  design's revisions. So a gap between my ids shows that others uploaded, but not who or what.
 
 ## Rules that must always hold
 

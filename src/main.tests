@@ -8,6 +8,7 @@ import server/access_test { Customer }
 import server/db { Schema }
 import server/scenarios { Reply, TestClient, anonymous, as_user, becomes_true, kill, start }
 import server/test_db
+import server/two_worlds
 import ./samples { deadlock, on_ring }
 
 with scenarios
@@ -399,4 +400,45 @@ test "each route keeps designers apart" {
     :shared_input("POST /logs/:id/reviewers", "name"),
     :shared_input("DELETE /logs/:id/reviewers/:name", "name"),
   ])
+}
+
+// Logs are numbered by one counter, so the id of an outsider's own upload does tell them that
+// somebody uploaded something (see NOTES.md). The next test covers the rest of that route.
+test "nothing but the next id tells an outsider that a private log exists" {
+  set_time_limit(15m)
+  two_worlds.run(
+    with_server,
+    worlds => {
+      (ann, bo) = (sign_up("ann"), sign_up("bo"))
+      _ = upload(bo, "a send", "r1")
+      _ = worlds.secretly(
+        owner: ann,
+        outsiders: [bo, anonymous()],
+        () => upload(ann, deadlock, "r1"),
+      )
+      worlds.also_get(["/logs?flagged=true", "/logs?design=ring", "/logs?limit=1"])
+    },
+    except: ["POST /logs"],
+  )
+}
+
+// In one world, the private log is an earlier revision of the one that Bo reviews. The quota is
+// tight, so that it would show if it counted Ann's bytes as Bo's.
+test "no reply tells a reviewer what's in a log that wasn't shared" {
+  set_time_limit(15m)
+  two_worlds.run(
+    scene => test_db.run(main, database.Migrations.steps, settings: ["QUOTA_BYTES=1200"], scene),
+    worlds => {
+      (ann, bo) = (sign_up("ann"), sign_up("bo"))
+      _ = worlds.secretly_either(
+        owner: ann,
+        outsiders: [bo],
+        () => upload(ann, deadlock, "r1"),
+        () => upload(ann, "", "m1", design: "mesh"),
+      )
+      expect share(ann, upload(ann, "a send", "r2").int_at("id"), "bo") == 204
+      expect upload(bo, "", "r1").status() == 201
+      worlds.also_get(["/logs?flagged=true", "/logs?design=mesh", "/logs?limit=1"])
+    },
+  )
 }
