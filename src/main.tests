@@ -1,4 +1,5 @@
 // These tests run the real server beside an empty database, on a simulated network and clock.
+import csv
 import error
 import json
 import keys { FakeKeys }
@@ -9,7 +10,11 @@ import server/db { Schema }
 import server/scenarios { Reply, TestClient, anonymous, as_user, becomes_true, kill, start }
 import server/test_db
 import server/two_worlds
+import ./audit { Finding }
+import ./comparison
+import ./model { random_log }
 import ./samples { deadlock, on_ring }
+import ./trace { Declared, Logged, Trace }
 
 with scenarios
 
@@ -306,6 +311,78 @@ test "a spreadsheet can't run or change a name in an export" {
     ann = sign_up("ann")
     uploaded = upload(ann, "a send", "1.10", design: "=1+1")
     expect exported_lines(ann, uploaded)[1].starts_with(`"'=1+1","'1.10","leak"`)
+  })
+}
+
+// ## From the proved report to the reply
+
+fn paged_findings(client: TestClient, id: Int) -> List<Finding> {
+  var found = List<Finding>(), query = ""
+  loop {
+    page = json.decode<FindingPage>(client.get("/logs/{id}/findings?limit=7{query}").body)
+    found.append(page.items)
+    query = "&after={page.next else return found}"
+  }
+}
+
+data FindingPage is json.Json { items: List<Finding>, next: Text? }
+
+// Uploads the log, and expects to be given back just what `audit` reports.
+fn upload_and_read_back(client: TestClient, trace: Trace) -> Int {
+  report = audit.audit(trace)
+  saved = client.post("/logs", json.encode(trace))
+  expect saved.int_at("event_count") == trace.events.size
+  expect saved.int_at("finding_count") == report.findings.size
+  expect saved.json_at("credits") == json.encode(report.credits)
+  expect paged_findings(client, saved.int_at("id")) == report.findings
+  saved.int_at("id")
+}
+
+test "the routes give back what the audit and the comparison found" (first: u64, second: u64) {
+  (before, after) = (random_log(first).trace, Trace { ..random_log(second).trace, revision: "r2" })
+  with_server(() => {
+    ann = sign_up("ann")
+    _ = upload_and_read_back(ann, before)
+    id = upload_and_read_back(ann, after)
+
+    findings = audit.audit(after).findings
+    expect ann.get("/logs/{id}/comparison").json_at("findings")
+      == json.encode(comparison.compare(audit.audit(before).findings, findings))
+
+    sheet = ann.get("/logs/{id}/findings.csv").body.trim_prefix("\u{feff}")
+    expect csv.rows(sheet, ',')[1..].map(row => row.join("|")) == findings.map(finding => {
+      (channels, count) = (finding.channels.join(" > "), finding.count.map(n => "{n}") else "")
+      "model|r2|{finding.kind}|{channels}|{finding.event}|{count}|{finding.detail}"
+    })
+  })
+}
+
+test "names that mean something in a SQL array, or differ only slightly, are kept exactly" {
+  names: List<Text> = [
+    "NULL",
+    "null",
+    "a,b",
+    `{"a"}`,
+    `a\`,
+    " a",
+    "a ",
+    "'",
+    "\u{e9}",
+    "e\u{301}",
+    "\u{1f600}",
+  ]
+  var trace = Trace { design: "odd", revision: "r1", channels: [], events: [] }
+  for at, name in names {
+    trace.channels.push(Declared { name, from: "x", to: "x", buffer: 1 })
+    trace.events.push(Logged { channel: name, event: :send })
+    trace.events.push(Logged { channel: name, event: :wait, on: names[(at + 1) % names.size] })
+  }
+
+  with_server(() => {
+    ann = sign_up("ann")
+    findings = paged_findings(ann, upload_and_read_back(ann, trace))
+    expect findings.size == names.size + 1
+    expect findings[names.size].channels == names[5..] + names[..5]
   })
 }
 

@@ -1,5 +1,6 @@
 // A plain model of an audit, which takes the whole log in order and keeps only counters. It writes
 // the log as it goes, so that a logged counter can be right, or out by a chosen amount.
+import random
 import ./trace { Declared, EventKind, Logged, Trace }
 
 data Tally { buffer: Int, sends: List<Int> = [], returns: Int = 0, on: Text = "", since: Int = 0 }
@@ -83,4 +84,47 @@ fn Model.cycle_through(self, start: Str) -> List<Text>? {
   }
 
   none
+}
+
+// Up to 16 channels between up to 4 nodes, so they branch, merge and loop. In some logs the buffers
+// mostly drain, and in others they fill up and deadlock.
+pub fn random_log(seed: u64) -> Model {
+  var rng = random.new(seed)
+  nodes = 1 + rng.below(4)
+  var channels = List<Declared>()
+  for at in 0..1 + rng.below(16) {
+    (from, to) = (rng.below(nodes), rng.below(nodes))
+    channels.push(Declared {
+      name: "c{at}",
+      from: "n{from}",
+      to: "n{to}",
+      buffer: 1 + rng.below(6),
+    })
+  }
+
+  rng.shuffle(edit channels)
+  returns_in_ten = rng.below(6)
+  var model = Model(channels)
+  for _ in 0..rng.below(30 * channels.size) {
+    own = channels[rng.below(channels.size)]
+    next = rng.choice(channels.filter(other => other.from == own.to))?.name else ""
+    roll = rng.below(10)
+    event: EventKind = if roll < returns_in_ten {
+      :return_credit
+    } else if roll >= 7 and next != "" {
+      :wait
+    } else {
+      :send
+    }
+
+    counter_error: Int? = match rng.below(20) {
+      0 => rng.below(15) - 7
+      1..=9 => 0
+      else => none
+    }
+
+    model.log(own.name, event, next, counter_error)
+  }
+
+  model
 }
