@@ -434,6 +434,85 @@ test "a reviewer may leave, but changes nothing else" {
   })
 }
 
+test "a reviewer can't find the other reviewers by trying to add them" {
+  with_server(() => {
+    (ann, bo, _, _) = (sign_up("ann"), sign_up("bo"), sign_up("cy"), sign_up("di"))
+    id = upload(ann, deadlock).int_at("id")
+    expect share(ann, id, "bo") == 204 and share(ann, id, "cy") == 204
+    expect ["bo", "cy", "di"].map(name => share(bo, id, name)) == [403, 403, 403]
+  })
+}
+
+type Person = ann | bo | cy
+type Request = add(by: Person, whom: Person) | remove(by: Person, whom: Person) | delete(by: Person)
+type Requests = List<Request> where it.size <= 12
+
+test "who may read and change a log agrees with a plain set of reviewers" (requests: Requests) {
+  set_time_limit(5m)
+  with_server(() => {
+    clients = Person.all.map(person => sign_up(person.name))
+    var id = upload(clients[0], deadlock).int_at("id"), reviewers = Set<Person>()
+    for request in requests {
+      match request {
+        :add(by, whom) => {
+          status = share(clients[Int(by)], id, whom.name)
+          expect status == if by == :ann { 204 } else if reviewers.has(by) { 403 } else { 404 }
+          if by == :ann { reviewers.add(whom) }
+        }
+        :remove(by, whom) => {
+          is_removed = reviewers.has(whom) and (by == :ann or by == whom)
+          status = clients[Int(by)].delete("/logs/{id}/reviewers/{whom}").status()
+          expect status == if is_removed { 204 } else { 404 }
+          if is_removed { reviewers.swap_remove(whom) }
+        }
+        :delete(by) => {
+          expect clients[Int(by)].delete("/logs/{id}").status()
+            == if by == :ann { 204 } else { 404 }
+
+          // The same revision, uploaded again, has none of the old one's reviewers.
+          if by == :ann {
+            id = upload(clients[0], deadlock).int_at("id")
+            reviewers.clear()
+          }
+        }
+      }
+
+      for person in Person.all {
+        (client, may_read) = (clients[Int(person)], person == :ann or reviewers.has(person))
+        expect read_statuses(client, id) == [if may_read { 200 } else { 404 }]
+        expect client.get("/logs").int_at("items.size") == if may_read { 1 } else { 0 }
+        if may_read {
+          shown = reviewers.keys().filter(other => person == :ann or other == person)
+          expect column(client.get("/logs/{id}/reviewers"), "name")
+            == shown.map(other => "{other}").sorted()
+        }
+      }
+    }
+  })
+}
+
+test "a log that's deleted as it's shared and read is seen whole or not at all" {
+  set_time_limit(5m)
+  with_server(() => {
+    (ann, bo) = (sign_up("ann"), sign_up("bo"))
+    id = upload(ann, deadlock).int_at("id")
+    whole = ann.get("/logs/{id}/findings.csv").body
+    simulate(only: [], () => {
+      _ = tasks.map_index(3, task => match task {
+        0 => expect share(ann, id, "bo") is 204 | 404
+        1 => expect ann.delete("/logs/{id}").status() == 204
+        else => {
+          export = ann.get("/logs/{id}/findings.csv")
+          expect export.status() == 404 or export.body == whole
+        }
+      })
+    })
+
+    expect read_statuses(bo, id) == [404]
+    expect test_db.rows("select log_id from reviewer union select log_id from finding").is_empty()
+  })
+}
+
 test "another designer's design of the same name isn't an earlier revision" {
   with_server(() => {
     (ann, bo) = (sign_up("ann"), sign_up("bo"))

@@ -42,6 +42,12 @@ fn named_in_path(_: SignedIn<Text>, take _key: http.CallKey, id: Int, name: Str)
 
 fn add_reviewer(caller: SignedIn<Text>, edit tx: Tx, grant: Grant) {
   log = logs.find(caller, edit tx, grant.log_id)
+
+  // The insert only checks a row that it adds, so its reply would tell a reviewer who the others
+  // are.
+  is_own = tx.one<Int>("select id from {access.own_logs(caller)} where id = {log.id}") is not none
+  if not is_own { fail error.forbidden("only its owner may share a log") }
+
   tx.execute("""
     insert into {access.reviewers(caller)} (log_id, member_id) values ({log.id}, {grant.member_id})
     on conflict (log_id, member_id) do nothing
