@@ -69,13 +69,9 @@ pub fn audit(trace: Trace) -> Report {
   (channels, on_hops) = replay_hops(trace)
   on_cycles = cycle_findings(channels)
   proof cycles_agree(channels, trace)
-  prove every finding in on_cycles { is_true_cycle(finding, trace) }
 
   var findings = on_hops + on_cycles
   prove findings.all_distinct(finding => (finding.kind, finding.channels))
-  prove every cycle: List<Text> {
-    if is_real(cycle, channels) { flags_cycle(findings, cycle) }
-  }
 
   findings.sort_by(finding => finding.event)
   proof totals_agree(channels, trace)

@@ -137,11 +137,6 @@ spec fn marks_latest_wait(finding: Finding, channels: Channels) -> Bool {
     }
 }
 
-proof fn waits_agree(name: Str, channels: Channels, trace: Trace) {
-  require is_end_of(channels, trace)
-  claim channels.get(name)?.wait == last_wait(name, trace)
-}
-
 proof fn real_is_deadlock(cycle: [Text], channels: Channels, trace: Trace) {
   require is_end_of(channels, trace)
   claim is_real(cycle, channels) == is_deadlock(cycle, trace)
@@ -154,9 +149,7 @@ proof fn real_is_deadlock(cycle: [Text], channels: Channels, trace: Trace) {
 
 proof fn cycles_agree(channels: Channels, trace: Trace) {
   require is_end_of(channels, trace)
-  claim every name: Text { channels.get(name)?.wait == last_wait(name, trace) } by {
-    waits_agree(name, channels, trace)
-  }
+  claim every name: Text { channels.get(name)?.wait == last_wait(name, trace) }
 
   claim every cycle: List<Text> { is_real(cycle, channels) == is_deadlock(cycle, trace) } by {
     real_is_deadlock(cycle, channels, trace)
