@@ -88,26 +88,45 @@ A list has up to 100 `items`. For more, pass its `next` as `?after=`. `GET /heal
 
 ## What's proved, and what's tested
 
-Proved, for every input:
+Proved of the audit, for every log, from its parsed JSON to its report:
 
+- The audit takes a log exactly when it has 1 to 5,000 channels with different names, each event is
+  on one of them, and each wait, and nothing else, names a next hop. It always ends, and never
+  panics, though it could still run past a request's limit on time or memory.
+- Each event is replayed on its own channel, once and in order.
 - After every event, a channel's credits in flight plus those held equal its buffer's size.
 - An event is refused exactly when it would take a count below zero, or is a wait with no flit, and
-  it then changes nothing.
-- Given a channel's events, the replay picks out exactly the first whose logged counter breaks the
-  balance, and ends with as many credits in flight as were spent and not returned. The channel gets
-  an imbalance finding just if there's such an event, and a leak finding, with that count, just if
-  any credits are left in flight.
-- Each cycle that the search returns is real: every channel in it waits on the next, whose credits
-  are all in flight, and the last waits on the first.
-- Given two lists of findings, a comparison calls one new, gone or remaining exactly by whether the
-  other list has its kind on the same channels.
+  it then changes nothing. Each kind of refusal on a channel gets a finding, which names the first
+  and counts them all.
+- A channel gets an imbalance finding just if a logged counter breaks the balance, and it names the
+  first event that does.
+- A channel gets a leak finding just if credits are left in flight. It has their number, and names
+  the send that spent the oldest.
+- A reported cycle is real at the end of the log: each channel's last wait still stands, and is on
+  the next, whose credits are all in flight, and the last waits on the first. It names each channel
+  once, starts at the least name, and has the latest of its waits as its event.
+- No such cycle is missed.
+- A report has no other findings, and none twice. They're in the order of their events, and its
+  totals of credits are the log's.
+
+Proved of a comparison, for any two lists of findings:
+
+- It calls a finding new, gone or remaining exactly by whether the other list has its kind on the
+  same channels.
+
+Checked by the database at each commit, and not proved:
+
+- A log's held and in-flight totals add up to its total.
+- A log's `finding_count`, which decides `?flagged=`, is the number of its saved findings.
 
 Only tested:
 
-- Reading a log, sorting its events into hops, and gathering the findings into a report, which is
-  compared with a plain model on generated logs. That includes which send a leak names.
-- That no cycle is missed, which is tried on every arrangement of four channels.
-- Saving, listing, exporting, quotas and who may see what, on a real Postgres, with races, crashes
-  and lost replies for uploads. test/largest.py sends the largest logs through the built server.
-
-The database also checks, as each log is saved, that its held and in-flight totals add up.
+- Parsing the JSON, and the words and numbers in a finding's `detail`.
+- That the claims mean what the spec does. Audits of random networks are compared with a plain
+  model, which shares no logic with the code or its claims.
+- That a report is saved, paged, compared and exported as it was made, and which log is the previous
+  revision. These tests use a real Postgres, with races, crashes and lost replies for uploads.
+- Accounts, quotas, and who may read or change a log. The routes are also run with and without a
+  private log, and an outsider has to get the same replies. The one exception is that a new log's id
+  shows how many uploads came before it.
+- The largest logs, which test/largest.py sends through the built server.
