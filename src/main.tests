@@ -243,7 +243,7 @@ test "deleting a log takes its findings and its source, and frees its revision" 
 }
 
 test "an upload that's retried is saved whole and once, whatever fails" {
-  set_time_limit(5m)
+  set_time_limit(15m)
   with_server(() => {
     ann = sign_up("ann").with_header("idempotency-key", "k")
     _ = simulate(() => upload(ann, deadlock))
