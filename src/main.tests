@@ -443,6 +443,15 @@ test "a reviewer can't find the other reviewers by trying to add them" {
   })
 }
 
+// A log can't be shared with an address, since nothing shows that it's the account's own.
+test "an email address can't be signed up as a name" {
+  with_server(() => {
+    reply = anonymous().post("/signup", credentials("bo@example.com"))
+    expect reply.status() == 400 and reply.text_at("code") == "bad_name"
+    expect anonymous().post("/login", credentials("bo@example.com")).status() == 401
+  })
+}
+
 type Person = ann | bo | cy
 type Request = add(by: Person, whom: Person) | remove(by: Person, whom: Person) | delete(by: Person)
 type Requests = List<Request> where it.size <= 12
