@@ -3,6 +3,7 @@ import csv
 import error
 import json
 import keys { FakeKeys }
+import random
 import sql
 import tasks
 import server/access_test { Customer }
@@ -449,6 +450,32 @@ test "an email address can't be signed up as a name" {
     reply = anonymous().post("/signup", credentials("bo@example.com"))
     expect reply.status() == 400 and reply.text_at("code") == "bad_name"
     expect anonymous().post("/login", credentials("bo@example.com")).status() == 401
+  })
+}
+
+// Names of up to six characters, most of which mean something in a path or an address.
+fn odd_name(edit rng: random.Rng) -> Text {
+  characters = "aB\u{c9}\u{df}1@./\\%?#;:+* '".char_list()
+  var name = ""
+  for _ in 0..1 + rng.below(6) { name.push_char(characters[rng.below(characters.size)]) }
+  name
+}
+
+test "whoever can sign up can be made a reviewer, and be removed" (seed: u64) {
+  var rng = random.new(seed)
+  names = List.filled_by(8, _ => odd_name(edit rng))
+  with_server(() => {
+    ann = sign_up("ann")
+    id = upload(ann, deadlock).int_at("id")
+    for name in names {
+      joined = anonymous().post("/signup", credentials(name))
+      if joined.status() is 400 | 409 { continue }
+
+      reviewer = as_user("reviewer").with_login(joined)
+      expect share(ann, id, name) == 204 and reviewer.get("/logs/{id}").status() == 200
+      expect ann.delete("/logs/{id}/reviewers/{name.percent_encode()}").status() == 204
+      expect reviewer.get("/logs/{id}").status() == 404
+    }
   })
 }
 
