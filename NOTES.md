@@ -46,5 +46,7 @@
   was renamed or left out.
 - The previous revision is the same owner's latest earlier upload of the design that the caller may
   read. If there's none, the reply is 404 `no_earlier_revision`.
+- An account's name can't be an email address, which is any with an `@` after its first character.
+  That gets 400 `bad_name`. An older account with such a name works, but can't be made a reviewer.
 - A log that the caller may not read gets 404. A reviewer can't share it or delete it, sees only
   themselves among its reviewers, and may remove themselves.

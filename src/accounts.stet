@@ -1,4 +1,5 @@
 // The routes for accounts. Designers and the engineers who review their logs have the same kind.
+import error
 import server/http { Anyone, NoLimit, Request, SignedIn }
 import server/members
 import server/verbs { Verbs }
@@ -7,10 +8,7 @@ import ./database { accounts }
 pub fn add_routes(edit router: http.Router<Text>) {
   // The library limits sign-ups and wrong passwords itself.
   router.with(members.slow, group => {
-    group.write("POST /signup", (_: Anyone<NoLimit>, request: Request) => {
-      members.sign_up_by_name(request, accounts)
-    })
-
+    group.write("POST /signup", sign_up)
     group.write("POST /login", (_: Anyone<NoLimit>, request: Request) => {
       members.log_in_by_name(request, accounts)
     })
@@ -18,5 +16,17 @@ pub fn add_routes(edit router: http.Router<Text>) {
 
   router.write("POST /logout", (caller: SignedIn<Text>, request: Request) => {
     members.log_out(request, caller, accounts)
+  })
+}
+
+// Logs are shared by name, and nothing here confirms that an email address is the account's own. So
+// the library would never find an account that's named by one.
+fn sign_up(_: Anyone<NoLimit>, request: Request) -> http.Response {
+  members.sign_up_and_log_in(request, members.login_in(request, "name"), accounts, (_, member) => {
+    if member.unconfirmed {
+      fail error.new(400, "a name can't be an email address", code: "bad_name")
+    }
+
+    member.to_member().to_response()
   })
 }
