@@ -12,6 +12,7 @@ import urllib.request
 
 MAX_BYTES = 16 << 20
 MAX_CHANNELS = 5000
+BATCH = 32
 token = None
 
 
@@ -61,9 +62,9 @@ def longest_log(revision):
     return encode(log).ljust(MAX_BYTES), count
 
 
-def widest_log(revision, ring_size):
+def widest_log(revision, ring_size, name_size=100):
     """The most channels, with the longest names, each with every kind of finding."""
-    names = [f"{at:04}".ljust(100, '"') for at in range(MAX_CHANNELS)]
+    names = [f"{at:04}".ljust(name_size, '"') for at in range(MAX_CHANNELS)]
     channels = [{"name": name, "from": "x", "to": "x", "buffer": 1} for name in names]
     events = []
     for at, name in enumerate(names):
@@ -104,6 +105,14 @@ def check_widest():
     call("DELETE", f"/logs/{loops['id']}", status=204)
 
 
+def check_batch():
+    """A night's runs, sent at once by one designer, each with as many findings as a log can have."""
+    bodies = [widest_log(f"run {at}", ring_size=1, name_size=4) for at in range(BATCH)]
+    with concurrent.futures.ThreadPoolExecutor(BATCH) as pool:
+        logs = list(pool.map(upload, bodies))
+    assert [log["finding_count"] for log in logs] == [6 * MAX_CHANNELS] * BATCH
+
+
 def check_malformed():
     """Millions of bad events get a 400, and don't run the request out of memory or time."""
     start = b'{"design":"d","revision":"r","channels":[],"events":['
@@ -116,6 +125,7 @@ try:
     token = json.loads(call("POST", "/signup", encode({"name": "ann", "password": "correct horse"})))["token"]
     check_longest()
     check_widest()
+    check_batch()
     check_malformed()
 finally:
     server.terminate()
