@@ -96,6 +96,21 @@ test "when a revision is uploaded twice at once, only one is kept" {
   })
 }
 
+type Uploaders = List<Person> where it.size <= 8
+
+// A save that's run again is quick here, but with large logs that piles up until some fail. It
+// shows as a gap in the ids, since each try takes one.
+test "uploads that overlap are each saved at the first try" (uploaders: Uploaders) {
+  with_server(() => {
+    clients = Person.all.map(person => sign_up(person.name))
+    ids = tasks.map_index(uploaders.size, at => {
+      upload(clients[Int(uploaders[at])], deadlock, "r{at}").int_at("id")
+    })
+
+    expect ids.sorted() == List.filled_by(uploaders.size, at => at + 1)
+  })
+}
+
 test "uploads that race can't pass a designer's quota of logs" {
   test_db.run(main, database.Migrations.steps, settings: ["QUOTA_LOGS=2"], () => {
     ann = sign_up("ann")
