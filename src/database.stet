@@ -61,9 +61,6 @@ pub Migrations is db.Schema {
     ),
     // A list of flagged logs goes by `finding_count`. So triggers copy it beside their own tally of
     // the log's findings, and the two have to agree at each commit.
-    //
-    // An upload only upserts its tally, which takes no read locks. Counting the rows, or keeping
-    // the tally in `log`, makes large uploads conflict with each other, until some fail with 503.
     db.step(
       "create_finding_tally",
       """

@@ -41,9 +41,9 @@ fn main() {
   session.bearer_only()
   account.reserve_hash_memory()
 
-  // Transactions behave as if they ran one at a time, across all copies of the server. So what a
-  // handler has checked is still true when it commits.
-  var opened = db.open_from_settings(db.all_serializable())
+  // A large upload is too slow to run again after each conflict, as a serializable one would be. So
+  // a write has to lock whatever it checks, or leave the check to a constraint.
+  var opened = db.open_from_settings(db.all_read_committed())
   opened.migrate<database.Migrations>()
 
   cores.each(config.core_count(port), _ => {

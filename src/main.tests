@@ -8,7 +8,7 @@ import sql
 import tasks
 import server/access_test { Customer }
 import server/db { Schema }
-import server/scenarios { Reply, TestClient, anonymous, as_user, becomes_true, kill, start }
+import server/scenarios { Reply, TestClient, anonymous, as_user, becomes_true, kill, start, wait }
 import server/test_db
 import server/two_worlds
 import ./audit { Finding }
@@ -122,6 +122,19 @@ test "uploads that race can't pass a designer's quota of logs" {
 
     expect ann.delete("/logs/{first}").status() == 204
     expect upload(ann, "", "last").status() == 201
+  })
+}
+
+test "in any order, two uploads can't both take the last of a quota" {
+  set_time_limit(5m)
+  size = json.encode(on_ring(deadlock)).size
+  quota = each("QUOTA_LOGS=1", "QUOTA_BYTES={2 * size - 1}")
+  test_db.run(main, database.Migrations.steps, settings: ["{quota}"], () => {
+    ann = sign_up("ann")
+    simulate(only: [], () => {
+      statuses = tasks.map_index(2, at => upload(ann, deadlock, "r{at}").status())
+      expect statuses.sorted() == [201, 409]
+    })
   })
 }
 
@@ -561,6 +574,24 @@ test "a log that's deleted as it's shared and read is seen whole or not at all" 
 
     expect read_statuses(bo, id) == [404]
     expect test_db.rows("select log_id from reviewer union select log_id from finding").is_empty()
+  })
+}
+
+test "sharing a log as it's deleted gets 204 or 404, whenever the delete comes" {
+  with_server(() => {
+    (ann, _) = (sign_up("ann"), sign_up("bo"))
+    for delay_ms in -30..30 {
+      id = upload(ann, deadlock).int_at("id")
+      _ = tasks.map_index(2, task => if task == 0 {
+        wait(Duration.from_ms(max(-delay_ms, 0)))
+        expect share(ann, id, "bo") is 204 | 404
+      } else {
+        wait(Duration.from_ms(max(delay_ms, 0)))
+        expect ann.delete("/logs/{id}").status() == 204
+      })
+    }
+
+    expect test_db.rows("select log_id from reviewer").is_empty()
   })
 }
 

@@ -40,13 +40,16 @@ fn named_in_path(_: SignedIn<Text>, take _key: http.CallKey, id: Int, name: Str)
   Grant { log_id: id, member_id: member_id(name) }
 }
 
+data LogId is Row { id: Int }
+
 fn add_reviewer(caller: SignedIn<Text>, edit tx: Tx, grant: Grant) {
+  // The lock keeps the log from being deleted before the insert.
+  own = tx.find_for_update<LogId>(access.own_logs(caller), grant.log_id)
   log = logs.find(caller, edit tx, grant.log_id)
 
   // The insert only checks a row that it adds, so its reply would tell a reviewer who the others
   // are.
-  is_own = tx.one<Int>("select id from {access.own_logs(caller)} where id = {log.id}") is not none
-  if not is_own { fail error.forbidden("only its owner may share a log") }
+  if own is none { fail error.forbidden("only its owner may share a log") }
 
   tx.execute("""
     insert into {access.reviewers(caller)} (log_id, member_id) values ({log.id}, {grant.member_id})

@@ -14,8 +14,7 @@ const max_log_bytes = 16 << 20
 pub fn add_routes(edit router: http.Router<Text>) {
   limits = http.Options { max_body: max_log_bytes, memory: 512 << 20, cpu: 5s }
 
-  // The replay comes before the transaction, so it holds no connection and isn't run again after a
-  // conflict.
+  // The replay comes before the transaction, so it holds no connection.
   router.with(limits, group => group.change_after("POST /logs", audit_upload, save))
 }
 
@@ -52,11 +51,13 @@ fn save(caller: SignedIn<Text>, edit tx: Tx, upload: Upload) -> Created<AuditedL
     on conflict (owner_id, design, revision) do nothing returning id
     """)
     else fail error.conflict("that revision already has a log", code: "revision_taken")
-  quota.enforce(caller, edit tx)
+  quota.check_early(caller, edit tx)
 
   tx.must_change("insert into {access.own_source(caller, id)} (body) values ({upload.source})")
   rows =
     List.filled_by(findings.size, position => FindingRow { position, finding: findings[position] })
   _ = tx.insert_all(access.own_findings(caller, id), rows)
+
+  quota.enforce(caller, edit tx)
   Created(logs.find(caller, edit tx, id))
 }
