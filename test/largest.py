@@ -3,54 +3,12 @@
 import concurrent.futures
 import csv
 import io
-import json
-import os
-import subprocess
-import time
-import urllib.error
-import urllib.request
+
+from service import call, encode, get, running, sign_up, upload
 
 MAX_BYTES = 16 << 20
 MAX_CHANNELS = 5000
 BATCH = 32
-token = None
-
-
-def encode(value):
-    return json.dumps(value, separators=(",", ":")).encode()
-
-
-def call(method, path, body=None, status=200):
-    headers = {"content-type": "application/json"}
-    if token:
-        headers["authorization"] = f"Bearer {token}"
-    request = urllib.request.Request(os.environ["URL"] + path, body, headers, method=method)
-    began = time.monotonic()
-    try:
-        reply = urllib.request.urlopen(request, timeout=120)
-    except urllib.error.HTTPError as error:
-        reply = error
-    content = reply.read()
-    print(f"{method} {path}: {reply.status}, {len(content)} bytes, {time.monotonic() - began:.2f} s")
-    assert reply.status == status, content[:500]
-    return content
-
-
-def get(path):
-    return json.loads(call("GET", path))
-
-
-def upload(body):
-    return json.loads(call("POST", "/logs", body, 201))
-
-
-def wait_until_up():
-    for _ in range(600):
-        try:
-            return call("GET", "/healthz")
-        except urllib.error.URLError:
-            time.sleep(0.1)
-    raise SystemExit("the server didn't start")
 
 
 def longest_log(revision):
@@ -119,14 +77,9 @@ def check_malformed():
     call("POST", "/logs", start + b"{}," * ((MAX_BYTES - 100) // 3) + b"{}]}", 400)
 
 
-server = subprocess.Popen([os.environ["PROGRAM"]])
-try:
-    wait_until_up()
-    token = json.loads(call("POST", "/signup", encode({"name": "ann", "password": "correct horse"})))["token"]
+with running():
+    sign_up("ann")
     check_longest()
     check_widest()
     check_batch()
     check_malformed()
-finally:
-    server.terminate()
-    server.wait()

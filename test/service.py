@@ -1,0 +1,64 @@
+"""What the scripts in this folder share: the built server, and a client that's signed in to it."""
+import contextlib
+import json
+import os
+import subprocess
+import time
+import urllib.error
+import urllib.request
+
+token = None
+
+
+def encode(value):
+    return json.dumps(value, separators=(",", ":")).encode()
+
+
+def call(method, path, body=None, status=200):
+    headers = {"content-type": "application/json"}
+    if token:
+        headers["authorization"] = f"Bearer {token}"
+    request = urllib.request.Request(os.environ["URL"] + path, body, headers, method=method)
+    began = time.monotonic()
+    try:
+        reply = urllib.request.urlopen(request, timeout=120)
+    except urllib.error.HTTPError as error:
+        reply = error
+    content = reply.read()
+    print(f"{method} {path}: {reply.status}, {len(content)} bytes, {time.monotonic() - began:.2f} s")
+    assert reply.status == status, content[:500]
+    return content
+
+
+def get(path):
+    return json.loads(call("GET", path))
+
+
+def upload(body):
+    return json.loads(call("POST", "/logs", body, 201))
+
+
+def wait_until_up():
+    for _ in range(600):
+        try:
+            return call("GET", "/healthz")
+        except urllib.error.URLError:
+            time.sleep(0.1)
+    raise SystemExit("the server didn't start")
+
+
+def sign_up(name):
+    """Later calls are made as this account."""
+    global token
+    token = json.loads(call("POST", "/signup", encode({"name": name, "password": "correct horse"})))["token"]
+
+
+@contextlib.contextmanager
+def running():
+    server = subprocess.Popen([os.environ["PROGRAM"]])
+    try:
+        wait_until_up()
+        yield
+    finally:
+        server.terminate()
+        server.wait()
