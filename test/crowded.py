@@ -1,0 +1,70 @@
+#!/usr/bin/env python3
+"""Checks that a request's work doesn't grow with what other designers have stored."""
+import os
+import shutil
+import subprocess
+import time
+
+from service import call, encode, get, running, sign_up, upload
+
+OTHER_LOGS = 20_000
+
+
+def sql(statements):
+    command = ["psql", "-qAtX", "-v", "ON_ERROR_STOP=1", "-c", statements, os.environ["DATABASE_URL"]]
+    return subprocess.run(command, check=True, stdout=subprocess.PIPE, text=True).stdout.strip()
+
+
+def add_other_designers():
+    sql(f"""
+        insert into st_member (id, name, stamp) select 'm' || n, 'm' || n, '0' from generate_series(0, 99) n;
+        insert into log (
+          owner_id, design, revision, bytes, event_count, finding_count,
+          credits_total, credits_held, credits_in_flight)
+        select 'm' || n % 100, 'ring', n, 0, 1, 1, 1, 0, 1 from generate_series(1, {OTHER_LOGS}) n;
+        insert into log_source select id, '' from log where bytes = 0;
+        insert into finding select id, 0, 'leak', array['a'], 1, 1, '' from log where bytes = 0;
+        insert into reviewer select id, 'm' || id % 97 from log where bytes = 0
+        """)
+    sql("analyze")
+
+
+def rows_read():
+    """Postgres only has all of a connection's counts once it has closed."""
+    others = """
+        select count(*) from pg_stat_activity
+        where datname = current_database() and backend_type = 'client backend' and pid <> pg_backend_pid()
+        """
+    while sql(others) != "0":
+        time.sleep(0.05)
+    return int(sql("""
+        select (select sum(seq_tup_read) from pg_stat_user_tables)
+          + (select sum(idx_tup_read) from pg_stat_user_indexes)
+        """))
+
+
+def expect_little_work(what, request):
+    before = rows_read()
+    with running():
+        request()
+    read = rows_read() - before
+    assert read < OTHER_LOGS / 10, f"{what} read {read} rows"
+
+
+def leaky_log(revision):
+    channels = [{"name": "a", "from": "x", "to": "y", "buffer": 1}]
+    events = [{"channel": "a", "event": "send"}]
+    return encode({"design": "ring", "revision": revision, "channels": channels, "events": events})
+
+
+if not shutil.which("psql"):
+    with open(os.environ["SKIP_FILE"], "w") as skip:
+        skip.write("psql isn't installed")
+    raise SystemExit(0)
+
+with running():
+    sign_up("ann")
+    upload(leaky_log("r1"))
+add_other_designers()
+
+expect_little_work("GET /logs", lambda: get("/logs"))
