@@ -5,7 +5,7 @@ import shutil
 import subprocess
 import time
 
-from service import call, encode, get, running, sign_up, upload
+from service import call, encode, running, sign_up, upload
 
 OTHER_LOGS = 20_000
 
@@ -43,12 +43,12 @@ def rows_read():
         """))
 
 
-def expect_little_work(what, request):
+def expect_little_work(method, path, body=None, status=200):
     before = rows_read()
     with running():
-        request()
+        call(method, path, body, status)
     read = rows_read() - before
-    assert read < OTHER_LOGS / 10, f"{what} read {read} rows"
+    assert read < OTHER_LOGS / 10, f"{method} {path} read {read} rows"
 
 
 def leaky_log(revision):
@@ -63,8 +63,17 @@ if not shutil.which("psql"):
     raise SystemExit(0)
 
 with running():
+    sign_up("bo")
     sign_up("ann")
     upload(leaky_log("r1"))
+    log = f"/logs/{upload(leaky_log('r2'))['id']}"
 add_other_designers()
 
-expect_little_work("GET /logs", lambda: get("/logs"))
+expect_little_work("POST", "/logs", leaky_log("r3"), 201)
+expect_little_work("POST", f"{log}/reviewers", encode({"name": "bo"}), 204)
+for part in ["", "/source", "/findings", "/findings?kind=leak", "/findings.csv", "/comparison", "/reviewers"]:
+    expect_little_work("GET", log + part)
+for query in ["", "?flagged=true", "?flagged=false", "?design=ring", "?limit=1"]:
+    expect_little_work("GET", "/logs" + query)
+expect_little_work("DELETE", f"{log}/reviewers/bo", status=204)
+expect_little_work("DELETE", log, status=204)
