@@ -13,7 +13,7 @@ import ./audit { Credits, Finding, Kind }
 import ./trace { Name }
 
 pub fn add_routes(edit router: http.Router<Text>) {
-  router.read("GET /logs", list_logs)
+  router.query("GET /logs", list_logs)
   router.query("GET /logs/:id", find)
   router.query("GET /logs/:id/findings", list_findings)
   router.read("GET /logs/:id/source", download_source)
@@ -43,6 +43,8 @@ pub fn visible(caller: SignedIn<Text>) -> sql.Rows<AuditedLog> {
     """
 }
 
+pub data LogId is Row { id: Int }
+
 // A finding as it's saved, with its place in its log's order.
 pub data FindingRow is Row { position: Int, finding: Finding }
 
@@ -51,11 +53,24 @@ pub type Paging = owned.Wanted<100>
 
 data LogFilter is http.Query { design: Name? = none, flagged: Bool? = none }
 
-fn list_logs(caller: SignedIn<Text>, filter: LogFilter, paging: Paging) -> Page<AuditedLog> {
-  var rows = visible(caller)
+fn list_logs(
+  caller: SignedIn<Text>,
+  edit tx: Tx,
+  filter: LogFilter,
+  paging: Paging,
+) -> Page<AuditedLog> {
+  // A page of `visible` would scan everyone's logs, since its join keeps the pager from looking up
+  // the caller's own and shared ones separately.
+  var rows = access.visible_logs(caller)
   if filter.design is some(design) { rows = rows.where("design = {design}") }
   if filter.flagged is some(flagged) { rows = rows.where("(finding_count > 0) = {flagged}") }
-  db.page<AuditedLog>(rows, "id desc", paging.page())
+  page = tx.page<LogId>(rows, "id desc", paging.page())
+
+  ids = page.items.map(log => log.id)
+  items = tx.all<AuditedLog>(
+    "select * from {visible(caller)} listed where id = any({ids}) order by id desc"
+  )
+  Page { items, next: page.next }
 }
 
 // A log that the caller may not see gets 404, as if it didn't exist.

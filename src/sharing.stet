@@ -7,7 +7,7 @@ import server/http { SignedIn }
 import server/members_sql
 import server/verbs { Verbs }
 import ./access
-import ./logs { Paging }
+import ./logs { LogId, Paging }
 
 pub fn add_routes(edit router: http.Router<Text>) {
   router.query("GET /logs/:id/reviewers", list_reviewers)
@@ -39,8 +39,6 @@ fn named_in_body(_: SignedIn<Text>, take _key: http.CallKey, id: Int, reviewer: 
 fn named_in_path(_: SignedIn<Text>, take _key: http.CallKey, id: Int, name: Str) -> Grant {
   Grant { log_id: id, member_id: member_id(name) }
 }
-
-data LogId is Row { id: Int }
 
 fn add_reviewer(caller: SignedIn<Text>, edit tx: Tx, grant: Grant) {
   // The lock keeps the log from being deleted before the insert.
