@@ -608,6 +608,29 @@ test "another designer's design of the same name isn't an earlier revision" {
   })
 }
 
+// ## Idempotency keys
+
+fn with_key_quota(keys: Int, scene: fn()) {
+  test_db.run(main, database.Migrations.steps, settings: ["QUOTA_KEYS={keys}"], scene)
+}
+
+fn saved_keys() -> Int { test_db.rows("select 1 from acted_once").size }
+
+test "sharing a log again and again can't fill the database with keys" {
+  with_key_quota(3, () => {
+    (ann, bo) = (sign_up("ann"), sign_up("bo"))
+    id = upload(ann, deadlock).int_at("id")
+    statuses = List.filled_by(5, at => share(ann.with_header("idempotency-key", "k{at}"), id, "bo"))
+    expect statuses == [204, 204, 204, 429, 429] and saved_keys() == 3
+
+    // That holds up no other write, and no other account or day.
+    expect share(ann, id, "bo") == 204
+    expect upload(bo.with_header("idempotency-key", "k"), "").status() == 201
+    wait(25h)
+    expect share(ann.with_header("idempotency-key", "k5"), id, "bo") == 204
+  })
+}
+
 // ## Keeping designers apart
 
 fn set_up_designer(name: Str) -> Customer {
