@@ -631,6 +631,30 @@ test "sharing a log again and again can't fill the database with keys" {
   })
 }
 
+type Write = upload_log | add_reviewer | remove_reviewer | delete_log
+type Writes = List<Write> where it.size <= 4
+
+test "no mix of writes stores more keys than an account's quota" (first: Write, rest: Writes) {
+  with_key_quota(2, () => {
+    (ann, _) = (sign_up("ann"), sign_up("bo"))
+    for at, write in [first, first, first] + rest {
+      id = upload(ann, "", "r{at}").int_at("id")
+      expect share(ann, id, "bo") == 204
+
+      keyed = ann.with_header("idempotency-key", "k{at}")
+      status = match write {
+        :upload_log => Int(upload(keyed, "", "keyed {at}").status())
+        :add_reviewer => share(keyed, id, "bo")
+        :remove_reviewer => Int(keyed.delete("/logs/{id}/reviewers/bo").status())
+        :delete_log => Int(keyed.delete("/logs/{id}").status())
+      }
+
+      expect saved_keys() == min(at + 1, 2)
+      expect status == if at >= 2 { 429 } else if write == :upload_log { 201 } else { 204 }
+    }
+  })
+}
+
 // ## Keeping designers apart
 
 fn set_up_designer(name: Str) -> Customer {
