@@ -42,6 +42,8 @@
 - A cycle is listed from its least name. Names of channels and designs are compared exactly.
 - A designer has one log for each design and revision. Another gets 409 `revision_taken`, and one
   that's past their quota gets 409 `over_quota`.
+- A write that repeats an `idempotency-key` within a day gets the first reply. Past an account's
+  quota of keys, a write that has one gets 429, and a write that has none still goes through.
 - Two findings are the same if they have the same kind and channels. So one is `gone` if its channel
   was renamed or left out.
 - The previous revision is the same owner's latest earlier upload of the design that the caller may

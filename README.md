@@ -18,6 +18,7 @@ To try it on a development database instead, run `kit/bin/with-database tmp/main
 | `HOST`, `PORT` | 127.0.0.1, 8080 | Where it listens |
 | `HOSTS` | | The names that it answers to, once it's deployed |
 | `QUOTA_LOGS`, `QUOTA_BYTES` | 1,000 logs, 1 GiB | How much one designer may keep uploaded |
+| `QUOTA_KEYS` | 20,000 | How many writes with an `idempotency-key` header one account may send to each copy of the server in a day |
 
 ## A first audit
 

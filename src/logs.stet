@@ -10,6 +10,7 @@ import server/row_ids { Id }
 import server/verbs { Verbs }
 import ./access { Logs }
 import ./audit { Credits, Finding, Kind }
+import ./quota { Writer }
 import ./trace { Name }
 
 pub fn add_routes(edit router: http.Router<Text>) {
@@ -99,6 +100,6 @@ fn download_source(caller: SignedIn<Text>, id: Int) -> http.Response {
   http.bytes(200, "application/json", error.found(source)).as_attachment("log-{id}.json")
 }
 
-fn delete_log(caller: SignedIn<Text>, edit tx: Tx, id: Int) {
-  tx.must_change("delete from {access.own_logs(caller)} where id = {id}")
+fn delete_log(writer: Writer, edit tx: Tx, id: Int) {
+  tx.must_change("delete from {access.own_logs(writer.caller)} where id = {id}")
 }

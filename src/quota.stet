@@ -4,15 +4,36 @@ import settings
 import sql { Row }
 import server/db { Tx }
 import server/http { SignedIn }
+import server/rate
 import server/row
+import server/verbs
 import ./access
 
-pub data Quota { logs: Int, bytes: Int }
+pub data Quota { logs: Int, bytes: Int, keys_per_day: Int }
 
 pub fn from_settings() -> Quota {
   Quota {
     logs: settings.int("QUOTA_LOGS", min: 1) else 1_000,
     bytes: settings.int("QUOTA_BYTES", min: 1) else (1 << 30),
+    keys_per_day: settings.int("QUOTA_KEYS", min: 1, max: 1_000_000_000) else 20_000,
+  }
+}
+
+// The caller of a route that saves. The library stores a write's idempotency key for a day, so
+// those have a quota too.
+pub check Writer { pub caller: SignedIn<Text> }
+
+pub Writer is verbs.Caller<Text> {
+  checks = ["key_quota"]
+
+  fn enter(by: SignedIn<Text>, request: http.Request) {
+    if request.header("idempotency-key") is none { return }
+    allowed = settings.Given<Quota>.get().keys_per_day
+    rate.enforce(rate.Rate { name: "keys", n: allowed, per: 24h }, by.id)
+  }
+
+  fn admit(take by: SignedIn<Text>, _given: (), edit _tx: verbs.NoDatabase) -> Writer {
+    Writer { caller: by }
   }
 }
 

@@ -8,6 +8,7 @@ import server/members_sql
 import server/verbs { Verbs }
 import ./access
 import ./logs { LogId, Paging }
+import ./quota { Writer }
 
 pub fn add_routes(edit router: http.Router<Text>) {
   router.query("GET /logs/:id/reviewers", list_reviewers)
@@ -32,15 +33,17 @@ fn list_reviewers(caller: SignedIn<Text>, edit tx: Tx, id: Int, paging: Paging) 
 
 data Grant { log_id: Int, member_id: Text }
 
-fn named_in_body(_: SignedIn<Text>, take _key: http.CallKey, id: Int, reviewer: Reviewer) -> Grant {
+fn named_in_body(_: Writer, take _key: http.CallKey, id: Int, reviewer: Reviewer) -> Grant {
   Grant { log_id: id, member_id: member_id(reviewer.name) }
 }
 
-fn named_in_path(_: SignedIn<Text>, take _key: http.CallKey, id: Int, name: Str) -> Grant {
+fn named_in_path(_: Writer, take _key: http.CallKey, id: Int, name: Str) -> Grant {
   Grant { log_id: id, member_id: member_id(name) }
 }
 
-fn add_reviewer(caller: SignedIn<Text>, edit tx: Tx, grant: Grant) {
+fn add_reviewer(writer: Writer, edit tx: Tx, grant: Grant) {
+  caller = writer.caller
+
   // The lock keeps the log from being deleted before the insert.
   own = tx.find_for_update<LogId>(access.own_logs(caller), grant.log_id)
   log = logs.find(caller, edit tx, grant.log_id)
@@ -55,9 +58,9 @@ fn add_reviewer(caller: SignedIn<Text>, edit tx: Tx, grant: Grant) {
     """)
 }
 
-fn remove_reviewer(caller: SignedIn<Text>, edit tx: Tx, grant: Grant) {
+fn remove_reviewer(writer: Writer, edit tx: Tx, grant: Grant) {
   tx.must_change("""
-    delete from {access.reviewers(caller)}
+    delete from {access.reviewers(writer.caller)}
     where log_id = {grant.log_id} and member_id = {grant.member_id}
     """)
 }

@@ -1,12 +1,12 @@
 // Takes a log, audits it, and saves it with its findings in one transaction.
 import error
 import server/db { Tx }
-import server/http { Created, Request, SignedIn }
+import server/http { Created, Request }
 import server/verbs { Verbs }
 import ./access
 import ./audit { Report }
 import ./logs { AuditedLog, FindingRow }
-import ./quota
+import ./quota { Writer }
 import ./trace { Trace }
 
 const max_log_bytes = 16 << 20
@@ -21,7 +21,7 @@ pub fn add_routes(edit router: http.Router<Text>) {
 data Upload { design: Text, revision: Text, source: List<u8>, event_count: Int, report: Report }
 
 fn audit_upload(
-  _: SignedIn<Text>,
+  _: Writer,
   take _key: http.CallKey,
   request: Request,
   body: http.Body,
@@ -39,7 +39,8 @@ fn audit_upload(
   })
 }
 
-fn save(caller: SignedIn<Text>, edit tx: Tx, upload: Upload) -> Created<AuditedLog> {
+fn save(writer: Writer, edit tx: Tx, upload: Upload) -> Created<AuditedLog> {
+  caller = writer.caller
   Report { credits, findings } = upload.report
   id = tx.execute_one<Int>("""
     insert into {access.own_logs(caller)} (
