@@ -14,8 +14,8 @@ import server/two_worlds
 import ./audit { Finding }
 import ./comparison
 import ./model { random_log }
-import ./samples { deadlock, on_ring }
-import ./trace { Declared, Logged, Trace }
+import ./samples { deadlock, deadlock_of, on_ring }
+import ./trace { Trace }
 
 with scenarios
 
@@ -343,6 +343,14 @@ test "a spreadsheet can't run or change a name in an export" {
   })
 }
 
+test "a cycle of two channels isn't exported as one of three" {
+  with_server(() => {
+    ann = sign_up("ann")
+    uploaded = ann.post("/logs", json.encode(deadlock_of(["a > b", "c"])))
+    expect csv.rows(exported_lines(ann, uploaded)[3], ',')[0][3] == `"a > b" > c`
+  })
+}
+
 // ## From the proved report to the reply
 
 fn paged_findings(client: TestClient, id: Int) -> List<Finding> {
@@ -400,16 +408,10 @@ test "names that mean something in a SQL array, or differ only slightly, are kep
     "e\u{301}",
     "\u{1f600}",
   ]
-  var trace = Trace { design: "odd", revision: "r1", channels: [], events: [] }
-  for at, name in names {
-    trace.channels.push(Declared { name, from: "x", to: "x", buffer: 1 })
-    trace.events.push(Logged { channel: name, event: :send })
-    trace.events.push(Logged { channel: name, event: :wait, on: names[(at + 1) % names.size] })
-  }
 
   with_server(() => {
     ann = sign_up("ann")
-    findings = paged_findings(ann, upload_and_read_back(ann, trace))
+    findings = paged_findings(ann, upload_and_read_back(ann, deadlock_of(names)))
     expect findings.size == names.size + 1
     expect findings[names.size].channels == names[5..] + names[..5]
   })

@@ -14,6 +14,18 @@ pub fn ring() -> List<Declared> {
 
 pub const deadlock: Str = "a send, b send, c send, b wait c, c wait a, a wait b"
 
+// Each of these channels waits on the next, and the last on the first.
+pub fn deadlock_of(names: [Text]) -> Trace {
+  var trace = Trace { design: "odd", revision: "r1", channels: [], events: [] }
+  for at, name in names {
+    trace.channels.push(Declared { name, from: "x", to: "x", buffer: 1 })
+    trace.events.push(Logged { channel: name, event: :send })
+    trace.events.push(Logged { channel: name, event: :wait, on: names[(at + 1) % names.size] })
+  }
+
+  trace
+}
+
 // Reads events such as "a send, a wait b, a return 1", where a number is the logged `held`.
 pub fn on_ring(events: Str, revision: Str = "r1", design: Str = "ring") -> Trace {
   logged = events.split(',').filter(event => not event.is_blank()).map(event => read_event(event))
