@@ -53,7 +53,7 @@ fn export_findings(caller: SignedIn<Text>, edit tx: Tx, id: Int) -> http.Respons
       log.design,
       log.revision,
       finding.kind.name,
-      finding.channels.join(" > "),
+      channels_cell(finding.channels),
       "{finding.event}",
       finding.count.map(count => "{count}") else "",
       finding.detail,
@@ -62,6 +62,8 @@ fn export_findings(caller: SignedIn<Text>, edit tx: Tx, id: Int) -> http.Respons
 
   sheets.download("findings-{id}.csv", sheet)
 }
+
+fn channels_cell(names: [Text]) -> Text { names.join(" > ") }
 
 fn all_findings(caller: SignedIn<Text>, edit tx: Tx, log: AuditedLog) -> List<Finding> {
   tx.all<Finding>(
