@@ -85,6 +85,9 @@ Each has a `kind`, its `channels`, an `event` number and a `detail` in words.
 | `GET`, `POST /logs/:id/reviewers` | Who else may read it, or adds the account with this `name` |
 | `DELETE /logs/:id/reviewers/:name` | Removes a reviewer |
 
+In the CSV, a cycle's channels are joined by ` > `. A name that has such a `>` of its own, or that
+starts with `"`, is written as a JSON string.
+
 A list has up to 100 `items`. For more, pass its `next` as `?after=`. `GET /healthz` needs no token.
 
 ## What's proved, and what's tested

@@ -63,7 +63,14 @@ fn export_findings(caller: SignedIn<Text>, edit tx: Tx, id: Int) -> http.Respons
   sheets.download("findings-{id}.csv", sheet)
 }
 
-fn channels_cell(names: [Text]) -> Text { names.join(" > ") }
+// A name is quoted if it could be taken for several, or for one that's quoted.
+fn channels_cell(names: [Text]) -> Text {
+  shown = names.map(name => {
+    if " {name} ".contains(" > ") or name.starts_with(`"`) { json.quote(name) } else { name }
+  })
+
+  shown.join(" > ")
+}
 
 fn all_findings(caller: SignedIn<Text>, edit tx: Tx, log: AuditedLog) -> List<Finding> {
   tx.all<Finding>(
