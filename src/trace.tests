@@ -49,3 +49,12 @@ test "a channel needs a printable name and some room" {
   expect json.try_decode<Declared>(`{"name":"","from":"x","to":"y","buffer":1}`) is none
   expect json.try_decode<Declared>(`{"name":"a\u0000","from":"x","to":"y","buffer":1}`) is none
 }
+
+test "a name can't have anything that a terminal would act on" {
+  // Delete, next line, the start of an escape sequence, a line break, and right-to-left override.
+  for unsafe in ["\u{7f}", "\u{85}", "\u{9b}", "\u{2028}", "\u{202e}"] {
+    expect Name.of("a{unsafe}b") is none
+  }
+
+  expect Name.of("vc0 \u{2192} \u{6771} \u{5d0} \u{e9}") is not none
+}
