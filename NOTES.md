@@ -34,6 +34,8 @@
 
 - A malformed log gets 400, and nothing is saved. That covers an unknown field, an undeclared or
   repeated channel, and a wait on a channel that isn't a next hop. A refused event is a finding.
+- A name in a log can't have a control character, a line break or a mark that changes the direction
+  of text.
 - A refused event's `held` is still checked, against the counts that it left unchanged.
 - A channel's wait lasts until its next `return` or `wait`, so it waits on one channel at a time.
 - Cycles and refusals go by the replay's counts, and not by `held`. So a stall that's caused only by

@@ -8,7 +8,7 @@ import ./replay { Event }
 pub const max_channels = 5_000
 
 pub type Name = Text
-  where 1 <= it.size <= 100 and not it.bytes.any(byte => byte < ' '),
+  where 1 <= it.size <= 100 and not it.chars.any(char => char.is_unsafe_to_print()),
     "must be 1 to 100 bytes, with no control characters"
 
 // A channel is one hop of a path, from a sender's node to a receiver's.
