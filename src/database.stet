@@ -105,4 +105,8 @@ pub Migrations is db.Schema {
     ).ignorable(),
     db_rules.always("log_has_its_findings", "finding_tally", "stated = saved").ignorable(),
   ]
+
+  // No statement may name a table directly. That keeps them all away from `finding_tally`, which is
+  // only right if nothing but its triggers writes to it.
+  plain = []
 }

@@ -43,7 +43,8 @@ fn main() {
 
   // A large upload is too slow to run again after each conflict, as a serializable one would be. So
   // a write has to lock whatever it checks, or leave the check to a constraint.
-  var opened = db.open_from_settings(db.all_read_committed())
+  var opened =
+    db.open_from_settings(db.all_read_committed(), plain: db.plain_of<database.Migrations>)
   opened.migrate<database.Migrations>()
 
   cores.each(config.core_count(port), _ => {
