@@ -14,7 +14,7 @@ import ./quota { Writer }
 import ./trace { Name }
 
 pub fn add_routes(edit router: http.Router<Text>) {
-  router.query("GET /logs", list_logs)
+  router.read("GET /logs", list_logs)
   router.query("GET /logs/:id", find)
   router.query("GET /logs/:id/findings", list_findings)
   router.read("GET /logs/:id/source", download_source)
@@ -54,21 +54,17 @@ pub type Paging = owned.Wanted<100>
 
 data LogFilter is http.Query { design: Name? = none, flagged: Bool? = none }
 
-fn list_logs(
-  caller: SignedIn<Text>,
-  edit tx: Tx,
-  filter: LogFilter,
-  paging: Paging,
-) -> Page<AuditedLog> {
+fn list_logs(caller: SignedIn<Text>, filter: LogFilter, paging: Paging) -> Page<AuditedLog> {
   // A page of `visible` would scan everyone's logs, since its join keeps the pager from looking up
   // the caller's own and shared ones separately.
   var rows = access.visible_logs(caller)
   if filter.design is some(design) { rows = rows.where("design = {design}") }
   if filter.flagged is some(flagged) { rows = rows.where("(finding_count > 0) = {flagged}") }
-  page = tx.page<LogId>(rows, "id desc", paging.page())
+  page = db.page<LogId>(rows, "id desc", paging.page())
 
+  // A log that has just been deleted or unshared is left out.
   ids = page.items.map(log => log.id)
-  items = tx.all<AuditedLog>(
+  items = db.all<AuditedLog>(
     "select * from {visible(caller)} listed where id = any({ids}) order by id desc"
   )
   Page { items, next: page.next }
