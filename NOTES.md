@@ -16,6 +16,16 @@
   up. A log belongs to whoever uploaded it, who can let other accounts read it.
 - **Is the number of uploads private?** No. Logs are numbered by one counter, which also orders a
   design's revisions. So a gap between my ids shows that others uploaded, but not who or what.
+  Random ids would hide that, but change every log's URL.
+- **May an account be named by an email address?** No, since nothing confirms one, and a stranger
+  could take a colleague's and be given their logs. Allowing it safely needs a way to send mail.
+- **Does a reviewer have to agree?** No. So a stranger can fill my list with their logs, and share
+  them again after I leave. The alternative is an invitation that I accept.
+- **How much disk may one person use?** The quota counts a log's uploaded bytes, and its findings can
+  take about five times as much again. It's also for each account, and one address may sign up 600
+  an hour. So on an open network, sign-up would need an invitation.
+- **Should an export mark every name that has a digit?** It only marks those that look like numbers,
+  so Excel may turn `DEC1` or `MAR12` into a date. Marking them all would show `vc0` as `'vc0`.
 
 ## Rules that must always hold
 
@@ -29,6 +39,7 @@
 6. A comparison never loses a finding, or calls one gone that's still there.
 7. Nobody sees my logs or findings unless I shared them, and nobody else changes them.
 8. A saved log's `finding_count` is the number of its saved findings.
+9. A designer's logs never pass their quota, however many are uploaded at once.
 
 ## Other rules
 
@@ -47,7 +58,7 @@
 - A write that repeats an `idempotency-key` within a day gets the first reply. Past an account's
   quota of keys, a write that has one gets 429, and a write that has none still goes through.
 - Two findings are the same if they have the same kind and channels. So one is `gone` if its channel
-  was renamed or left out.
+  was renamed or left out, and an imbalance is gone if the later log has no `held` to show it.
 - The previous revision is the same owner's latest earlier upload of the design that the caller may
   read. If there's none, the reply is 404 `no_earlier_revision`.
 - An account's name can't be an email address, which is any with an `@` after its first character.

@@ -121,7 +121,9 @@ Proved of a comparison, for any two lists of findings:
 Checked by the database at each commit, and not proved:
 
 - A log's held and in-flight totals add up to its total.
-- A log's `finding_count`, which decides `?flagged=`, is the number of its saved findings.
+- A log's `finding_count`, which decides `?flagged=`, is the number of its saved findings. That goes
+  by a tally, which the program's statements can't name. Someone who edits `finding_tally` or
+  truncates `finding` by hand gets around it.
 
 Only tested:
 
@@ -133,4 +135,5 @@ Only tested:
 - Accounts, quotas, and who may read or change a log. The routes are also run with and without a
   private log, and an outsider has to get the same replies. The one exception is that a new log's id
   shows how many uploads came before it.
-- The largest logs, which test/largest.py sends through the built server.
+- The largest logs, alone and in a batch, which test/largest.py sends through the built server.
+- That a request's work doesn't grow with other designers' logs, which test/crowded.py measures.

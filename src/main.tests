@@ -335,7 +335,7 @@ test "findings are exported as CSV" {
   })
 }
 
-test "a spreadsheet can't run or change a name in an export" {
+test "a spreadsheet can't run a name in an export, or take it for a number" {
   with_server(() => {
     ann = sign_up("ann")
     uploaded = upload(ann, "a send", "1.10", design: "=1+1")
