@@ -4,7 +4,7 @@ part audit_rules
 import json { Json }
 import maps
 import sql { Row }
-import ./channel { Action, EventNumber, Wait }
+import ./channel { Action, EventNumber, Time, Wait }
 import ./cycles { Channels, covers, is_real, starts_at_least, starves_for }
 import ./replay {
   Event, Outcome, always_balances, in_flight_after, refused_among, unreturned_sends, wait_after,
@@ -16,8 +16,17 @@ pub Kind is Json
 pub Kind is Row
 
 // A log has at most one finding for each kind and list of channels. Only a cycle has several
-// channels. `count` is how many credits leaked, or how many events were refused.
-pub data Finding { kind: Kind, channels: List<Text>, event: EventNumber, count: Int?, detail: Text }
+// channels. `count` is how many credits leaked, or how many events were refused. `time` is the
+// event's, if the log has times.
+pub data Finding {
+  kind: Kind,
+  channels: List<Text>,
+  event: EventNumber,
+  time: Time? = none,
+  count: Int?,
+  detail: Text,
+}
+
 pub Finding is Json
 pub Finding is Row
 
@@ -54,6 +63,10 @@ pub fn audit(trace: Trace) -> Report {
     }
   }
 
+  claim if succeeds {
+    every finding in result.findings { finding.time == trace.events[finding.event - 1].time }
+  }
+
   // A comparison tells findings apart by their kind and channels.
   claim if succeeds {
     result.findings.all_distinct(finding => (finding.kind, finding.channels))
@@ -70,7 +83,11 @@ pub fn audit(trace: Trace) -> Report {
   on_cycles = cycle_findings(channels)
   proof cycles_agree(channels, trace)
 
-  var findings = on_hops + on_cycles
+  var findings = (on_hops + on_cycles).map(finding => Finding {
+    ..finding,
+    time: trace.events[finding.event - 1].time,
+  })
+
   prove findings.all_distinct(finding => (finding.kind, finding.channels))
 
   findings.sort_by(finding => finding.event)

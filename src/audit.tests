@@ -7,7 +7,8 @@ fn summary(events: Str) -> List<Text> { summary_of(on_ring(events)) }
 fn summary_of(trace: Trace) -> List<Text> {
   audit(trace).findings.map(finding => {
     count = finding.count.map(n => " x{n}") else ""
-    "{finding.kind} {finding.channels.join(">")} at {finding.event}{count}"
+    time = finding.time.map(time => " @{time}") else ""
+    "{finding.kind} {finding.channels.join(">")} at {finding.event}{time}{count}"
   })
 }
 
@@ -69,6 +70,20 @@ test "a cycle that clears isn't reported" {
     == ["leak a at 1 x1", "leak c at 3 x1", "leak b at 8 x1"]
 }
 
+test "a finding has the time of its event" {
+  expect summary(
+    "a return @1, a send @2, b send 1 @3, c send @3, b wait c @5, c wait a @8, a wait b @9"
+  )
+    == [
+      "refused_return a at 1 @1 x1",
+      "leak a at 2 @2 x1",
+      "imbalance b at 3 @3",
+      "leak b at 3 @3 x1",
+      "leak c at 4 @3 x1",
+      "cycle a>b>c at 7 @9",
+    ]
+}
+
 // ## Against the plain model
 
 type Place = a | b | c | spur
@@ -126,6 +141,9 @@ test "random logs have each kind of finding, several cycles, long ones and low c
 
   findings = reports.flat_map(found => found)
   expect Kind.all.all(kind => findings.any(finding => finding.kind == kind))
+  expect Kind.all.all(
+    kind => findings.any(finding => finding.kind == kind and finding.time is not none)
+  )
   expect findings.any(finding => finding.channels.size >= 5)
   expect findings.any(finding => finding.detail.starts_with("The log's -"))
 }

@@ -5,6 +5,9 @@ pub type BufferSize = Int where 1 <= it <= 1_000_000
 // An event's position in its log, counting from 1.
 pub type EventNumber = Int where it >= 1
 
+// A moment or a span of time, in the designer's own unit.
+pub type Time = Int where 0 <= it <= 999_999_999_999_999
+
 pub type Action =
   | send           // The sender spends a credit, and a flit enters the buffer.
   | return_credit  // A flit leaves the buffer, and its credit goes back to the sender.

@@ -104,6 +104,7 @@ pub Migrations is db.Schema {
         """,
     ).ignorable(),
     db_rules.always("log_has_its_findings", "finding_tally", "stated = saved").ignorable(),
+    db.step("add_finding_time", "alter table finding add column time bigint").ignorable(),
   ]
 
   // No statement may name a table directly. That keeps them all away from `finding_tally`, which is

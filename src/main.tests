@@ -87,6 +87,22 @@ test "a malformed log is turned away, and told where it's wrong" {
   })
 }
 
+test "a log with a bad time is turned away, and nothing is saved" {
+  with_server(() => {
+    ann = sign_up("ann")
+    expect upload(ann, "a send @5, a return @4").status() == 400
+    expect upload(ann, "a send @5, a return").status() == 400
+
+    good = json.encode(on_ring("a send @7"))
+    for time in ["-1", "1.5", "1000000000000000", `"7"`] {
+      reply = ann.post("/logs", good.replace(`"time":7`, `"time":` + time))
+      expect reply.status() == 400 and reply.text_at("field") == "events[0].time"
+    }
+
+    expect test_db.rows("select id from log").is_empty()
+  })
+}
+
 test "when a revision is uploaded twice at once, only one is kept" {
   with_server(() => {
     ann = sign_up("ann")
@@ -323,14 +339,20 @@ fn exported_lines(client: TestClient, uploaded: Reply) -> List<Text> {
 test "findings are exported as CSV" {
   with_server(() => {
     ann = sign_up("ann")
-    header = "design,revision,kind,channels,event,count,detail"
+    header = "design,revision,kind,channels,event,count,detail,time"
     expect exported_lines(ann, upload(ann, "", "clean")) == [header]
     expect exported_lines(ann, upload(ann, deadlock)) == [
       header,
-      "ring,r1,leak,a,1,1,1 of 1 credit never came back.",
-      "ring,r1,leak,b,2,1,1 of 1 credit never came back.",
-      "ring,r1,leak,c,3,1,1 of 1 credit never came back.",
-      `ring,r1,cycle,a > b > c,6,,"Each channel starves for the credits of the next, and the last for the first's."`,
+      "ring,r1,leak,a,1,1,1 of 1 credit never came back.,",
+      "ring,r1,leak,b,2,1,1 of 1 credit never came back.,",
+      "ring,r1,leak,c,3,1,1 of 1 credit never came back.,",
+      `ring,r1,cycle,a > b > c,6,,"Each channel starves for the credits of the next, and the last for the first's.",`,
+    ]
+
+    expect exported_lines(ann, upload(ann, "a send @0, b send @999999999999999", "timed")) == [
+      header,
+      "ring,timed,leak,a,1,1,1 of 1 credit never came back.,0",
+      "ring,timed,leak,b,2,1,1 of 1 credit never came back.,999999999999999",
     ]
   })
 }
@@ -389,7 +411,8 @@ test "the routes give back what the audit and the comparison found" (first: u64,
     sheet = ann.get("/logs/{id}/findings.csv").body.trim_prefix("\u{feff}")
     expect csv.rows(sheet, ',')[1..].map(row => row.join("|")) == findings.map(finding => {
       (channels, count) = (finding.channels.join(" > "), finding.count.map(n => "{n}") else "")
-      "model|r2|{finding.kind}|{channels}|{finding.event}|{count}|{finding.detail}"
+      time = finding.time.map(time => "{time}") else ""
+      "model|r2|{finding.kind}|{channels}|{finding.event}|{count}|{finding.detail}|{time}"
     })
   })
 }

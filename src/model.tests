@@ -1,6 +1,7 @@
 // A plain model of an audit, which takes the whole log in order and keeps only counters. It writes
 // the log as it goes, so that a logged counter can be right, or out by a chosen amount.
 import random
+import ./channel { Time }
 import ./trace { Declared, EventKind, Logged, Trace }
 
 data Tally { buffer: Int, sends: List<Int> = [], returns: Int = 0, on: Text = "", since: Int = 0 }
@@ -11,7 +12,7 @@ pub type Model {
   pub readonly trace: Trace,
   tallies: Map<Text, Tally>,
   refused: Map<Text, List<Int>> = Map(),
-  broken: Map<Text, Text> = Map(),
+  broken: Map<Text, Int> = Map(),
 }
 
 pub fn Model.new(channels: [Declared]) -> Model {
@@ -22,7 +23,14 @@ pub fn Model.new(channels: [Declared]) -> Model {
 }
 
 // Only a wait uses `next`. If there's a `counter_error`, the event has a counter that's out by it.
-pub fn Model.log(edit self, name: Str, event: EventKind, next: Str, counter_error: Int?) {
+pub fn Model.log(
+  edit self,
+  name: Str,
+  event: EventKind,
+  next: Str,
+  counter_error: Int?,
+  time: Time? = none,
+) {
   number = @trace.events.size + 1
   edit tally = @tallies[name]
   if tally.in_flight() == if event == :send { tally.buffer } else { 0 } {
@@ -42,12 +50,12 @@ pub fn Model.log(edit self, name: Str, event: EventKind, next: Str, counter_erro
     }
   }
 
-  var logged = Logged { channel: name, event }
+  var logged = Logged { channel: name, event, time }
   if event == :wait { logged.on = next }
   if counter_error is some(error) {
     held = tally.buffer - tally.in_flight() + error
     logged.held = held
-    if error != 0 and not @broken.has(name) { @broken[name] = "imbalance {name} at {number}" }
+    if error != 0 and not @broken.has(name) { @broken[name] = number }
   }
 
   @trace.events.push(logged)
@@ -55,21 +63,25 @@ pub fn Model.log(edit self, name: Str, event: EventKind, next: Str, counter_erro
 
 // The findings, in no particular order, and worded as audit.tests words them.
 pub fn Model.findings(self) -> List<Text> {
-  var found = @broken.values()
-  for what, numbers in @refused { found.push("{what} at {numbers[0]} x{numbers.size}") }
+  var found = @broken.map((name, number) => "imbalance {name} {@at(number)}")
+  for what, numbers in @refused { found.push("{what} {@at(numbers[0])} x{numbers.size}") }
   for name, tally in @tallies {
     if tally.in_flight() > 0 {
-      found.push("leak {name} at {tally.sends[tally.returns]} x{tally.in_flight()}")
+      found.push("leak {name} {@at(tally.sends[tally.returns])} x{tally.in_flight()}")
     }
 
     if @cycle_through(name) is some(cycle) and cycle.all(other => name <= other) {
       var latest = 0
       for other in cycle { latest = max(latest, @tallies[other].since) }
-      found.push("cycle {cycle.join(">")} at {latest}")
+      found.push("cycle {cycle.join(">")} {@at(latest)}")
     }
   }
 
   found
+}
+
+fn Model.at(self, number: Int) -> Text {
+  if @trace.events[number - 1].time is some(time) { "at {number} @{time}" } else { "at {number}" }
 }
 
 // Follows the waits from `start`, and sees whether they come back to it.
@@ -87,7 +99,7 @@ fn Model.cycle_through(self, start: Str) -> List<Text>? {
 }
 
 // Up to 16 channels between up to 4 nodes, so they branch, merge and loop. In some logs the buffers
-// mostly drain, and in others they fill up and deadlock.
+// mostly drain, and in others they fill up and deadlock. Two in three have times.
 pub fn random_log(seed: u64) -> Model {
   var rng = random.new(seed)
   nodes = 1 + rng.below(4)
@@ -104,7 +116,8 @@ pub fn random_log(seed: u64) -> Model {
 
   rng.shuffle(edit channels)
   returns_in_ten = rng.below(6)
-  var model = Model(channels)
+  is_timed = rng.below(3) > 0
+  var model = Model(channels), now = 0
   for _ in 0..rng.below(30 * channels.size) {
     own = channels[rng.below(channels.size)]
     next = rng.choice(channels.filter(other => other.from == own.to))?.name else ""
@@ -123,7 +136,8 @@ pub fn random_log(seed: u64) -> Model {
       else => none
     }
 
-    model.log(own.name, event, next, counter_error)
+    now += rng.below(3)
+    model.log(own.name, event, next, counter_error, if is_timed { now } else { none })
   }
 
   model

@@ -47,7 +47,7 @@ fn export_findings(caller: SignedIn<Text>, edit tx: Tx, id: Int) -> http.Respons
 
   // The names are marked as words, so that a spreadsheet doesn't turn revision 1.10 into 1.1.
   var sheet = csv.Writer.for_people(',', [:words, :words, :general, :words])
-  sheet.write_row(["design", "revision", "kind", "channels", "event", "count", "detail"])
+  sheet.write_row(["design", "revision", "kind", "channels", "event", "count", "detail", "time"])
   for finding in all_findings(caller, edit tx, log) {
     sheet.write_row([
       log.design,
@@ -57,6 +57,7 @@ fn export_findings(caller: SignedIn<Text>, edit tx: Tx, id: Int) -> http.Respons
       "{finding.event}",
       finding.count.map(count => "{count}") else "",
       finding.detail,
+      finding.time.map(time => "{time}") else "",
     ])
   }
 

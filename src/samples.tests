@@ -26,7 +26,8 @@ pub fn deadlock_of(names: [Text]) -> Trace {
   trace
 }
 
-// Reads events such as "a send, a wait b, a return 1", where a number is the logged `held`.
+// Reads events such as "a send, a wait b, a return 1", where a number is the logged `held`. A word
+// such as "@5" is the event's time.
 pub fn on_ring(events: Str, revision: Str = "r1", design: Str = "ring") -> Trace {
   logged = events.split(',').filter(event => not event.is_blank()).map(event => read_event(event))
   Trace { design, revision, channels: ring(), events: logged }
@@ -42,7 +43,13 @@ fn read_event(text: Str) -> Logged {
 
   var logged = Logged { channel: words[0], event }
   for word in words[2..] {
-    if word.to_int() is some(held) { logged.held = held } else { logged.on = word }
+    if word.to_int() is some(held) {
+      logged.held = held
+    } else if word.strip_prefix("@") is some(time) {
+      logged.time = time.to_int() else panic("that's no time")
+    } else {
+      logged.on = word
+    }
   }
 
   logged

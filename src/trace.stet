@@ -1,7 +1,7 @@
 // The log that a designer uploads, and how its events are sorted into hops.
 import error
 import json { Json }
-import ./channel { Action, BufferSize, EventNumber }
+import ./channel { Action, BufferSize, EventNumber, Time }
 import ./replay { Event }
 
 // This bounds a log's findings too, so that they can be compared and exported in one reply.
@@ -17,7 +17,13 @@ pub data Declared is Json { name: Name, from: Name, to: Name, buffer: BufferSize
 pub type EventKind = send | return_credit | wait
 pub EventKind is Json { return_credit as "return" }
 
-pub data Logged is Json { channel: Name, event: EventKind, on: Name? = none, held: Int? = none }
+pub data Logged is Json {
+  channel: Name,
+  event: EventKind,
+  on: Name? = none,
+  held: Int? = none,
+  time: Time? = none,
+}
 
 pub data Trace is Json {
   design: Name,
@@ -29,13 +35,14 @@ pub data Trace is Json {
 pub data Hop { declared: Declared, events: List<Event> }
 
 // Returns each channel's events, in the log's order. Fails with 400 if the log contradicts its own
-// list of channels.
+// list of channels, or its times are out of order.
 pub fn Trace.hops(self) -> Map<Text, Hop> {
   claim succeeds == is_well_formed(self)
   claim if succeeds { are_hops_of(result, @channels, @events) }
   claim if succeeds { result.keys() == @channels.map(each => each.name) }
 
   error.check(1 <= @channels.size <= max_channels, "a log needs 1 to {max_channels} channels")
+  @check_times()
 
   var hops = Map<Text, Hop>()
   for at, declared in @channels {
@@ -60,6 +67,27 @@ pub fn Trace.hops(self) -> Map<Text, Hop> {
   }
 
   hops
+}
+
+fn Trace.check_times(self) {
+  claim succeeds == has_good_times(self)
+
+  if @events.all(logged => logged.time is none) { return }
+
+  var latest: Time = 0
+  for at, logged in @events {
+    invariant are_in_time_order(@events[..at])
+    invariant every earlier in @events[..at] { earlier.time is some(time) and time <= latest }
+    invariant if at == 0 { latest == 0 } else { @events[at - 1].time == latest }
+
+    time = logged.time
+      else fail error.bad_request("event {at + 1} has no \"time\", but another event has")
+    if time < latest {
+      fail error.bad_request("event {at + 1} is earlier than the one before")
+    }
+
+    latest = time
+  }
 }
 
 fn Logged.action(self, number: EventNumber, own: Declared, hops: Map<Text, Hop>) -> Action {
@@ -88,7 +116,20 @@ fn Logged.action(self, number: EventNumber, own: Declared, hops: Map<Text, Hop>)
 pub spec fn is_well_formed(trace: Trace) -> Bool {
   1 <= trace.channels.size <= 5_000
     and trace.channels.all_distinct(each => each.name)
+    and has_good_times(trace)
     and every logged in trace.events { fits(logged, trace.channels) }
+}
+
+spec fn has_good_times(trace: Trace) -> Bool {
+  are_in_time_order(trace.events) or every logged in trace.events { logged.time is none }
+}
+
+// Each event has a time, and none is less than an earlier one.
+spec fn are_in_time_order(log: [Logged]) -> Bool {
+  every at, logged in log {
+    logged.time is some(time)
+      and every earlier in 0..at { log[earlier].time is some(before) and before <= time }
+  }
 }
 
 // The event is on a declared channel. Only a wait names another, which is a next hop.

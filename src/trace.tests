@@ -30,6 +30,13 @@ test "an event has to fit the declared channels" {
   expect complaint(on_ring("a wait spur")) == "accepted"
 }
 
+test "every event has a time or none does, and time never goes back" {
+  expect complaint(on_ring("a send @5, b send @4")) == "event 2 is earlier than the one before"
+  expect complaint(on_ring("a send @5, a return")) == `event 2 has no "time", but another event has`
+  expect complaint(on_ring("a send, a return @0")) == `event 1 has no "time", but another event has`
+  expect complaint(on_ring("a send @0, b send @0, a return @7")) == "accepted"
+}
+
 test "channels have different names, and there's a limit to them" {
   var trace = on_ring("")
   trace.channels[2].name = "a"
