@@ -1,0 +1,94 @@
+// The credits that a channel has in flight. They may come back in any order, and on average each
+// takes constant time however many there are.
+import ./channel { EventNumber, Time }
+
+// The send that spent a credit, with its time and its flit's name if the log has them.
+pub data Credit { send: EventNumber, time: Time? = none, flit: Text? = none }
+
+// Each credit keeps its slot, which is emptied when it comes back. `oldest` is the first slot
+// that's full, and `by_flit` has each name's full slots, oldest first.
+pub type InFlight {
+  pub readonly size: Size,
+  slots: List<Credit?>,
+  oldest: Size,
+  by_flit: Map<Text, Deque<Size>>,
+}
+  claim @size == credits_in(@slots).size
+  claim @oldest <= @slots.size and every at in 0..@oldest { @slots[at] is none }
+  claim @oldest == @slots.size or @slots[@oldest] is not none
+  claim every name, queue in @by_flit { lists_only(queue.items(), name, @slots) }
+  claim every at, slot in @slots {
+    if slot?.flit is some(name) { @by_flit.get(name) is some(queue) and queue.items().has(at) }
+  }
+
+pub fn InFlight.new() -> InFlight {
+  claim result.items().size == 0
+
+  InFlight { size: 0, slots: [], oldest: 0, by_flit: Map() }
+}
+
+// Oldest first.
+pub fn InFlight.list(self) -> List<Credit> {
+  claim result == @items()
+
+  @slots.filter_map(slot => slot)
+}
+
+pub fn InFlight.add(edit self, take credit: Credit) {
+  claim @items() == (old self).items() + [old credit]
+
+  if credit.flit is some(name) {
+    @by_flit.get_or_insert(name, Deque<Size>()).push_back(@slots.size)
+  }
+
+  @slots.push(credit)
+  @size += 1
+}
+
+// Removes the oldest credit whose flit has this name, or with no name, the oldest of them all.
+pub fn InFlight.give_back(edit self, flit: Text?) -> Credit? {
+  claim result == oldest_match((old self).items(), flit)
+  claim @items() == without_oldest_match((old self).items(), flit)
+  claim if result is none { identical(self, old self) }
+
+  at = try @find(flit)
+  credit = @slots[at].take() else panic("only a full slot is found")
+
+  // Whichever way it was found, it's the oldest of its name.
+  if credit.flit is some(name) { @by_flit[name].pop_front() }
+  while @oldest < @slots.size and @slots[@oldest] is none { @oldest += 1 }
+  @size -= 1
+  credit
+}
+
+fn InFlight.find(self, flit: Text?) -> Size? {
+  name = flit else return if @oldest < @slots.size { @oldest } else { none }
+  (try @by_flit.get(name)).first()
+}
+
+// ## As a plain list
+
+pub spec fn InFlight.items(self) -> [Credit] { credits_in(@slots) }
+
+spec fn credits_in(slots: [Credit?]) -> [Credit] { slots.filter_map(slot => slot) }
+
+// A return with no name matches any credit.
+pub spec fn matches(credit: Credit, flit: Text?) -> Bool { flit is none or credit.flit == flit }
+
+pub spec fn oldest_match(credits: [Credit], flit: Text?) -> Credit? {
+  credits[try credits.find_where(credit => matches(credit, flit))]
+}
+
+pub spec fn without_oldest_match(credits: [Credit], flit: Text?) -> [Credit] {
+  at = credits.find_where(credit => matches(credit, flit)) else return credits
+  credits[..at] + credits[at + 1..]
+}
+
+// The queue is in order, and each of its slots has a flit of this name.
+spec fn lists_only(queue: [Size], name: Text, slots: [Credit?]) -> Bool {
+  every place, at in queue {
+    at < slots.size
+      and slots[at]?.flit == name
+      and every earlier in 0..place { queue[earlier] < at }
+  }
+}
