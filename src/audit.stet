@@ -7,7 +7,7 @@ import sql { Row }
 import ./channel { Action, EventNumber, Time, Wait }
 import ./cycles { Channels, covers, is_real, starts_at_least, starves_for }
 import ./replay {
-  Event, Outcome, always_balances, in_flight_after, refused_among, unreturned_sends, wait_after,
+  Event, Outcome, always_balances, in_flight_after, refused_among, unreturned, wait_after,
 }
 import ./trace { Declared, Trace, events_on, is_well_formed }
 
@@ -162,7 +162,7 @@ fn hop_findings(name: Str, outcome: Outcome) -> List<Finding> {
   claim result.count(finding => finding.kind == :leak) == if missing > 0 { 1 } else { 0 }
   claim every finding in result {
     if finding.kind == :leak {
-      finding.count == missing and outcome.channel.in_flight.first() == finding.event
+      finding.count == missing and outcome.channel.in_flight.items().first()?.send == finding.event
     }
   }
 
@@ -186,7 +186,7 @@ fn hop_findings(name: Str, outcome: Outcome) -> List<Finding> {
     imbalance(name, outcome),
     leak(name, outcome),
     refusals(name, outcome, :refused_send, "The sender had no credit to spend."),
-    refusals(name, outcome, :refused_return, "No credit was in flight to return."),
+    refusals(name, outcome, :refused_return, why_returns_were_refused(outcome)),
     refusals(name, outcome, :refused_wait, "No flit was in the buffer to wait."),
   ].filter_map(finding => finding)
 }
@@ -199,16 +199,26 @@ fn imbalance(name: Str, outcome: Outcome) -> Finding? {
 }
 
 fn leak(name: Str, outcome: Outcome) -> Finding? {
-  oldest = try outcome.channel.in_flight.first()
-  count = outcome.channel.in_flight.size
+  leaked = outcome.channel.in_flight.list()
+  oldest = try leaked.first()
+  count = leaked.size
   detail = "{count} of {outcome.channel.buffer.with_noun("credit", "credits")} never came back."
-  Finding { kind: :leak, channels: [name], event: oldest, count, detail }
+  Finding { kind: :leak, channels: [name], event: oldest.send, count, detail }
 }
 
 table refusal_kind(action: Action) -> Kind {
-  :send          => :refused_send
-  :return_credit => :refused_return
-  :wait_on(_)    => :refused_wait
+  :send(_)          => :refused_send
+  :return_credit(_) => :refused_return
+  :wait_on(_)       => :refused_wait
+}
+
+// A return that names a flit can be refused while other credits are in flight.
+fn why_returns_were_refused(outcome: Outcome) -> Text {
+  if outcome.refused.any(event => event.action is :return_credit(some(_))) {
+    "No matching credit was in flight to return."
+  } else {
+    "No credit was in flight to return."
+  }
 }
 
 // One finding stands for them all, since a channel that has gone wrong may have thousands.

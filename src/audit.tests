@@ -84,6 +84,21 @@ test "a finding has the time of its event" {
     ]
 }
 
+test "a return gives back the oldest credit of its flit, whose name has to match exactly" {
+  expect summary("spur send #p, spur send #q, spur return #q") == ["leak spur at 1 x1"]
+  expect summary("spur send #p, spur send #p, spur return #p") == ["leak spur at 2 x1"]
+  expect summary("spur send #p, spur send #q, spur return") == ["leak spur at 2 x1"]
+  for other in ["a send #P", "a send", "b send #p"] {
+    expect summary("{other}, a return #p")[1] == "refused_return a at 2 x1"
+  }
+}
+
+test "a refused return's detail is true of each that it counts" {
+  findings = audit(on_ring("a return, a send #p, a return #x, a return #p")).findings
+  expect findings.map(each => (each.count, each.detail))
+    == [(some(2), "No matching credit was in flight to return.")]
+}
+
 // ## Against the plain model
 
 type Place = a | b | c | spur

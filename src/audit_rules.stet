@@ -16,7 +16,7 @@ spec fn is_true_of_hop(finding: Finding, buffer: Int, events: [Event]) -> Bool {
     :imbalance => finding.count is none and is_first_to_break(finding.event, buffer, events)
     :leak => finding.count is some(count)
       and count == in_flight_after(buffer, events)
-      and unreturned_sends(buffer, events).first() == finding.event
+      and unreturned(buffer, events).first()?.send == finding.event
     :cycle => false
     :refused_send | :refused_return | :refused_wait =>
       sums_up(finding, refused_among(buffer, events))
@@ -53,8 +53,8 @@ spec fn is_due(kind: Kind, buffer: Int, events: [Event]) -> Bool {
 
 spec fn stands_for(kind: Kind, refused: Action) -> Bool {
   match refused {
-    :send => kind == :refused_send
-    :return_credit => kind == :refused_return
+    :send(_) => kind == :refused_send
+    :return_credit(_) => kind == :refused_return
     :wait_on(_) => kind == :refused_wait
   }
 }

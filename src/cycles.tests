@@ -1,7 +1,7 @@
 // A channel with one flit in its buffer, which is full unless it's given more room.
 fn with_flit(waits_on: Str?, is_full: Bool = true) -> Channel {
   var channel = Channel(if is_full { 1 } else { 2 })
-  expect channel.apply(:send, 1)
+  expect channel.apply(:send(none), 1)
   if waits_on is some(next) { expect channel.apply(:wait_on(next), 2) }
   channel
 }

@@ -87,7 +87,7 @@ test "a malformed log is turned away, and told where it's wrong" {
   })
 }
 
-test "a log with a bad time is turned away, and nothing is saved" {
+test "a log with a bad time or flit is turned away, and nothing is saved" {
   with_server(() => {
     ann = sign_up("ann")
     expect upload(ann, "a send @5, a return @4").status() == 400
@@ -97,6 +97,13 @@ test "a log with a bad time is turned away, and nothing is saved" {
     for time in ["-1", "1.5", "1000000000000000", `"7"`] {
       reply = ann.post("/logs", good.replace(`"time":7`, `"time":` + time))
       expect reply.status() == 400 and reply.text_at("field") == "events[0].time"
+    }
+
+    expect upload(ann, "a send #p, a wait b #p").status() == 400
+    named = json.encode(on_ring("a send #p"))
+    for flit in ["", "p".repeat(101), `p\u0000`] {
+      reply = ann.post("/logs", named.replace(`"p"`, "\"{flit}\""))
+      expect reply.status() == 400 and reply.text_at("field") == "events[0].flit"
     }
 
     expect test_db.rows("select id from log").is_empty()

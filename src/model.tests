@@ -1,12 +1,13 @@
-// A plain model of an audit, which takes the whole log in order and keeps only counters. It writes
+// A plain model of an audit, which takes the whole log in order and searches plain lists. It writes
 // the log as it goes, so that a logged counter can be right, or out by a chosen amount.
 import random
 import ./channel { Time }
-import ./trace { Declared, EventKind, Logged, Trace }
+import ./trace { Declared, EventKind, Logged, Name, Trace }
 
-data Tally { buffer: Int, sends: List<Int> = [], returns: Int = 0, on: Text = "", since: Int = 0 }
+// `sends` has the numbers of those whose credits are still out.
+data Tally { buffer: Int, sends: List<Int> = [], on: Text = "", since: Int = 0 }
 
-fn Tally.in_flight(self) -> Int { @sends.size - @returns }
+fn Tally.in_flight(self) -> Int { @sends.size }
 
 pub type Model {
   pub readonly trace: Trace,
@@ -30,17 +31,25 @@ pub fn Model.log(
   next: Str,
   counter_error: Int?,
   time: Time? = none,
+  flit: Name? = none,
 ) {
   number = @trace.events.size + 1
   edit tally = @tallies[name]
-  if tally.in_flight() == if event == :send { tally.buffer } else { 0 } {
+  answered = tally.sends.filter(send => flit is none or @trace.events[send - 1].flit == flit).min()
+  is_refused = match event {
+    :send => tally.in_flight() == tally.buffer
+    :return_credit => answered is none
+    :wait => tally.in_flight() == 0
+  }
+
+  if is_refused {
     word = if event == :return_credit { "return" } else { event.name }
     @refused.get_or_insert("refused_{word} {name}", []).push(number)
   } else {
     match event {
       :send => tally.sends.push(number)
       :return_credit => {
-        tally.returns += 1
+        tally.sends.retain(send => send != answered)
         tally.on = ""
       }
       :wait => {
@@ -50,7 +59,7 @@ pub fn Model.log(
     }
   }
 
-  var logged = Logged { channel: name, event, time }
+  var logged = Logged { channel: name, event, time, flit }
   if event == :wait { logged.on = next }
   if counter_error is some(error) {
     held = tally.buffer - tally.in_flight() + error
@@ -67,7 +76,7 @@ pub fn Model.findings(self) -> List<Text> {
   for what, numbers in @refused { found.push("{what} {@at(numbers[0])} x{numbers.size}") }
   for name, tally in @tallies {
     if tally.in_flight() > 0 {
-      found.push("leak {name} {@at(tally.sends[tally.returns])} x{tally.in_flight()}")
+      found.push("leak {name} {@at(tally.sends[0])} x{tally.in_flight()}")
     }
 
     if @cycle_through(name) is some(cycle) and cycle.all(other => name <= other) {
@@ -99,7 +108,8 @@ fn Model.cycle_through(self, start: Str) -> List<Text>? {
 }
 
 // Up to 16 channels between up to 4 nodes, so they branch, merge and loop. In some logs the buffers
-// mostly drain, and in others they fill up and deadlock. Two in three have times.
+// mostly drain, and in others they fill up and deadlock. Two in three have times,
+// and as many name some of their flits.
 pub fn random_log(seed: u64) -> Model {
   var rng = random.new(seed)
   nodes = 1 + rng.below(4)
@@ -116,7 +126,7 @@ pub fn random_log(seed: u64) -> Model {
 
   rng.shuffle(edit channels)
   returns_in_ten = rng.below(6)
-  is_timed = rng.below(3) > 0
+  (is_timed, has_flits) = (rng.below(3) > 0, rng.below(3) > 0)
   var model = Model(channels), now = 0
   for _ in 0..rng.below(30 * channels.size) {
     own = channels[rng.below(channels.size)]
@@ -136,8 +146,11 @@ pub fn random_log(seed: u64) -> Model {
       else => none
     }
 
+    var flit: Name? = none
+    if has_flits and event != :wait and rng.below(4) > 0 { flit = "f{rng.below(3)}" }
+
     now += rng.below(3)
-    model.log(own.name, event, next, counter_error, if is_timed { now } else { none })
+    model.log(own.name, event, next, counter_error, if is_timed { now } else { none }, flit)
   }
 
   model

@@ -1,9 +1,10 @@
 // Replays one hop of a path. A channel's counts depend only on its own events, so each hop is
 // replayed by itself.
-import ./channel { Action, BufferSize, Channel, EventNumber, Wait }
+import ./channel { Action, BufferSize, Channel, EventNumber, Time, Wait }
+import ./in_flight { Credit, matches, without_oldest_match }
 
 // `logged_held` is the sender's own counter just after the event, if the log has it.
-pub data Event { number: EventNumber, action: Action, logged_held: Int? = none }
+pub data Event { number: EventNumber, action: Action, logged_held: Int? = none, time: Time? = none }
 
 // An event after which the sender's counter and the credits in flight didn't add up.
 pub data Imbalance { event: EventNumber, logged_held: Int, in_flight: Size }
@@ -13,7 +14,7 @@ pub data Outcome { channel: Channel, first_imbalance: Imbalance?, refused: List<
 pub fn replay(buffer: BufferSize, events: [Event]) -> Outcome {
   claim result.channel.buffer == buffer
   claim result.channel.in_flight.size == in_flight_after(buffer, events)
-  claim result.channel.in_flight.items() == unreturned_sends(buffer, events)
+  claim result.channel.in_flight.items() == unreturned(buffer, events)
   claim result.channel.wait == wait_after(buffer, events)
   claim result.refused == refused_among(buffer, events)
   claim is_first_imbalance(result.first_imbalance, buffer, events)
@@ -22,20 +23,20 @@ pub fn replay(buffer: BufferSize, events: [Event]) -> Outcome {
   claim result.channel.in_flight.size == net_sends(events) - net_sends(result.refused)
 
   // A channel is never left waiting on a wait that isn't in its log, or that has ended.
-  claim if result.channel.wait is some(wait) { still_stands(wait, events) }
+  claim if result.channel.wait is some(wait) { still_stands(wait, buffer, events) }
 
   var channel = Channel(buffer), first_imbalance: Imbalance? = none, refused = List<Event>()
   for at, event in events {
     invariant channel.buffer == buffer
     invariant channel.in_flight.size == in_flight_after(buffer, events[..at])
-    invariant channel.in_flight.items() == unreturned_sends(buffer, events[..at])
+    invariant channel.in_flight.items() == unreturned(buffer, events[..at])
     invariant channel.wait == wait_after(buffer, events[..at])
-    invariant if channel.wait is some(wait) { still_stands(wait, events[..at]) }
+    invariant if channel.wait is some(wait) { still_stands(wait, buffer, events[..at]) }
     invariant refused == refused_among(buffer, events[..at])
     invariant is_first_imbalance(first_imbalance, buffer, events[..at])
     invariant channel.in_flight.size == net_sends(events[..at]) - net_sends(refused)
 
-    if not channel.apply(event.action, event.number) { refused.push(event) }
+    if not channel.apply(event.action, event.number, event.time) { refused.push(event) }
 
     // The replay keeps its own count, so that one bad counter doesn't spoil the rest of the log.
     if first_imbalance is none and event.logged_held is some(held) and held != channel.held {
@@ -52,71 +53,62 @@ pub fn replay(buffer: BufferSize, events: [Event]) -> Outcome {
 
 // ## The rules, in the spec's terms
 
-spec fn is_refused(action: Action, buffer: Int, in_flight: Int) -> Bool {
+spec fn is_refused(action: Action, buffer: Int, credits: [Credit]) -> Bool {
   match action {
-    :send => buffer - in_flight - 1 < 0
-    :return_credit => in_flight - 1 < 0
-    :wait_on(_) => in_flight == 0
+    :send(_) => buffer - credits.size - 1 < 0
+    :return_credit(flit) => not any credit in credits { matches(credit, flit) }
+    :wait_on(_) => credits.size == 0
   }
 }
 
 spec fn credits_spent(action: Action) -> Int {
   match action {
-    :send => 1
-    :return_credit => -1
+    :send(_) => 1
+    :return_credit(_) => -1
     :wait_on(_) => 0
   }
 }
 
 spec fn net_sends(events: [Event]) -> Int { events.sum(event => credits_spent(event.action)) }
 
-pub spec fn in_flight_after(buffer: Int, events: [Event]) -> Int {
-  last = events.last() else return 0
-  before = in_flight_after(buffer, events[..events.size - 1])
-  if is_refused(last.action, buffer, before) { before } else { before + credits_spent(last.action) }
-}
-
-// The numbers of the sends that weren't refused.
-spec fn applied_sends(buffer: Int, events: [Event]) -> [EventNumber] {
-  claim 0 <= in_flight_after(buffer, events) <= result.size
-
+// The credits that are in flight after the events, oldest first.
+pub spec fn unreturned(buffer: Int, events: [Event]) -> [Credit] {
   last = events.last() else return []
-  earlier = events[..events.size - 1]
-  sends = applied_sends(buffer, earlier)
-  if last.action is :send and not is_refused(:send, buffer, in_flight_after(buffer, earlier)) {
-    sends + [last.number]
-  } else {
-    sends
+  before = unreturned(buffer, events[..events.size - 1])
+  if is_refused(last.action, buffer, before) { return before }
+  match last.action {
+    :send(flit) => before + [Credit { send: last.number, time: last.time, flit }]
+    :return_credit(flit) => without_oldest_match(before, flit)
+    :wait_on(_) => before
   }
 }
 
-// Credits come back oldest first, so those still in flight are the latest sends'.
-pub spec fn unreturned_sends(buffer: Int, events: [Event]) -> [EventNumber] {
-  sends = applied_sends(buffer, events)
-  sends[sends.size - in_flight_after(buffer, events)..]
-}
+pub spec fn in_flight_after(buffer: Int, events: [Event]) -> Int { unreturned(buffer, events).size }
 
-// A wait needs a flit, and lasts until the channel's next return or wait.
+// A wait needs a flit, and lasts until the channel's next wait, or its next return that's applied.
 pub spec fn wait_after(buffer: Int, events: [Event]) -> Wait? {
   last = events.last() else return none
   earlier = events[..events.size - 1]
+  if is_refused(last.action, buffer, unreturned(buffer, earlier)) {
+    return wait_after(buffer, earlier)
+  }
+
   match last.action {
-    :send => wait_after(buffer, earlier)
-    :return_credit => none
-    :wait_on(on) => if in_flight_after(buffer, earlier) > 0 {
-      Wait { on, since: last.number }
-    } else {
-      none
-    }
+    :send(_) => wait_after(buffer, earlier)
+    :return_credit(_) => none
+    :wait_on(on) => Wait { on, since: last.number }
   }
 }
 
-// The wait is one of the events, and only sends come after it.
-spec fn still_stands(wait: Wait, events: [Event]) -> Bool {
+// The wait is one of the events, and only sends and refused events come after it.
+spec fn still_stands(wait: Wait, buffer: Int, events: [Event]) -> Bool {
   any at in 0..events.size {
     events[at].number == wait.since
       and events[at].action == :wait_on(wait.on)
-      and every later in at + 1..events.size { events[later].action is :send }
+      and every later in at + 1..events.size {
+        events[later].action is :send(_)
+          or is_refused(events[later].action, buffer, unreturned(buffer, events[..later]))
+      }
   }
 }
 
@@ -124,7 +116,7 @@ pub spec fn refused_among(buffer: Int, events: [Event]) -> [Event] {
   last = events.last() else return []
   earlier = events[..events.size - 1]
   refused = refused_among(buffer, earlier)
-  if is_refused(last.action, buffer, in_flight_after(buffer, earlier)) {
+  if is_refused(last.action, buffer, unreturned(buffer, earlier)) {
     refused + [last]
   } else {
     refused

@@ -27,7 +27,7 @@ pub fn deadlock_of(names: [Text]) -> Trace {
 }
 
 // Reads events such as "a send, a wait b, a return 1", where a number is the logged `held`. A word
-// such as "@5" is the event's time.
+// such as "@5" is the event's time, and "#p" is its flit.
 pub fn on_ring(events: Str, revision: Str = "r1", design: Str = "ring") -> Trace {
   logged = events.split(',').filter(event => not event.is_blank()).map(event => read_event(event))
   Trace { design, revision, channels: ring(), events: logged }
@@ -47,6 +47,8 @@ fn read_event(text: Str) -> Logged {
       logged.held = held
     } else if word.strip_prefix("@") is some(time) {
       logged.time = time.to_int() else panic("that's no time")
+    } else if word.strip_prefix("#") is some(flit) {
+      logged.flit = flit
     } else {
       logged.on = word
     }

@@ -23,6 +23,7 @@ pub data Logged is Json {
   on: Name? = none,
   held: Int? = none,
   time: Time? = none,
+  flit: Name? = none,
 }
 
 pub data Trace is Json {
@@ -63,7 +64,12 @@ pub fn Trace.hops(self) -> Map<Text, Hop> {
     hop = hops.get(logged.channel)
       else fail error.bad_request("event {number} is on a channel that isn't declared")
     action = logged.action(number, hop.declared, hops)
-    hops[logged.channel].events.push(Event { number, action, logged_held: logged.held })
+    hops[logged.channel].events.push(Event {
+      number,
+      action,
+      logged_held: logged.held,
+      time: logged.time,
+    })
   }
 
   hops
@@ -96,9 +102,13 @@ fn Logged.action(self, number: EventNumber, own: Declared, hops: Map<Text, Hop>)
   }
 
   match @event {
-    :send => :send
-    :return_credit => :return_credit
+    :send => :send(@flit)
+    :return_credit => :return_credit(@flit)
     :wait => {
+      if @flit is not none {
+        fail error.bad_request("event {number} is a wait, but has a \"flit\"")
+      }
+
       on = @on else fail error.bad_request("event {number} is a wait, but has no \"on\"")
       next = hops.get(on)
         else fail error.bad_request("event {number} waits on a channel that isn't declared")
@@ -132,12 +142,14 @@ spec fn are_in_time_order(log: [Logged]) -> Bool {
   }
 }
 
-// The event is on a declared channel. Only a wait names another, which is a next hop.
+// The event is on a declared channel. Only a wait names another, which is a next hop, and it names
+// no flit.
 spec fn fits(logged: Logged, channels: [Declared]) -> Bool {
   any own in channels {
     own.name == logged.channel
       and if logged.event is :wait {
-        any next in channels { logged.on == next.name and next.from == own.to }
+        logged.flit is none
+          and any next in channels { logged.on == next.name and next.from == own.to }
       } else {
         logged.on is none
       }
@@ -146,8 +158,8 @@ spec fn fits(logged: Logged, channels: [Declared]) -> Bool {
 
 spec fn action_of(logged: Logged) -> Action {
   match logged.event {
-    :send => :send
-    :return_credit => :return_credit
+    :send => :send(logged.flit)
+    :return_credit => :return_credit(logged.flit)
     :wait => :wait_on(logged.on else "")
   }
 }
@@ -159,7 +171,8 @@ pub spec fn events_on(name: Str, log: [Logged]) -> [Event] {
   last = log.last() else return []
   earlier = events_on(name, log[..log.size - 1])
   if last.channel != name { return earlier }
-  earlier + [Event { number: log.size, action: action_of(last), logged_held: last.held }]
+  earlier
+    + [Event { number: log.size, action: action_of(last), logged_held: last.held, time: last.time }]
 }
 
 pub spec fn are_hops_of(hops: Map<Text, Hop>, channels: [Declared], log: [Logged]) -> Bool {

@@ -13,11 +13,11 @@ test "each hop gets its own events, numbered by their place in the log" {
   hops = on_ring("a send 0, b send, a wait b, a return").hops()
   expect hops.keys() == ["a", "b", "c", "spur"]
   expect hops["a"].events == [
-    Event { number: 1, action: :send, logged_held: 0 },
+    Event { number: 1, action: :send(none), logged_held: 0 },
     Event { number: 3, action: :wait_on("b") },
-    Event { number: 4, action: :return_credit },
+    Event { number: 4, action: :return_credit(none) },
   ]
-  expect hops["b"].events == [Event { number: 2, action: :send }]
+  expect hops["b"].events == [Event { number: 2, action: :send(none) }]
   expect hops["c"].events.is_empty()
 }
 
@@ -27,6 +27,7 @@ test "an event has to fit the declared channels" {
   expect complaint(on_ring("a wait c")) == "event 1 waits on a channel that isn't a next hop"
   expect complaint(on_ring("a wait")) == `event 1 is a wait, but has no "on"`
   expect complaint(on_ring("a send b")) == `event 1 has an "on", but isn't a wait`
+  expect complaint(on_ring("a wait b #p")) == `event 1 is a wait, but has a "flit"`
   expect complaint(on_ring("a wait spur")) == "accepted"
 }
 
