@@ -4,12 +4,13 @@ part audit_rules
 import json { Json }
 import maps
 import sql { Row }
-import ./channel { Action, EventNumber, Time, Wait }
+import ./channel { Action, Channel, EventNumber, Time, Wait, is_on_its_way }
 import ./cycles { Channels, covers, is_real, starts_at_least, starves_for }
+import ./in_flight { Credit }
 import ./replay {
   Event, Outcome, always_balances, in_flight_after, refused_among, unreturned, wait_after,
 }
-import ./trace { Declared, Trace, events_on, is_well_formed }
+import ./trace { Declared, Trace, deadline_of, end_of, events_on, is_well_formed }
 
 pub type Kind = imbalance | leak | cycle | refused_send | refused_return | refused_wait
 pub Kind is Json
@@ -30,14 +31,16 @@ pub data Finding {
 pub Finding is Json
 pub Finding is Row
 
-// Where all of the channels' credits are at the end of the log.
-pub data Credits { total: Int, held: Int, in_flight: Int }
+// Where all of the channels' credits are at the end of the log. Those in flight include the
+// pending ones, which are still within their deadlines.
+pub data Credits { total: Int, held: Int, in_flight: Int, pending: Int }
 pub Credits is Json
 
 pub Credits is Row {
   total as "credits_total"
   held as "credits_held"
   in_flight as "credits_in_flight"
+  pending as "credits_pending"
 }
 
 // The findings are in the order of their events.
@@ -73,6 +76,12 @@ pub fn audit(trace: Trace) -> Report {
   }
 
   claim if succeeds { are_totals_of(result.credits, trace) }
+
+  // No credit in flight goes uncounted, or is counted twice.
+  claim if succeeds {
+    leaked_in(result.findings) + result.credits.pending == result.credits.in_flight
+  }
+
   claim if succeeds {
     every at in 1..result.findings.size {
       result.findings[at - 1].event <= result.findings[at].event
@@ -92,7 +101,7 @@ pub fn audit(trace: Trace) -> Report {
 
   findings.sort_by(finding => finding.event)
   proof totals_agree(channels, trace)
-  Report { credits: count_credits(channels), findings }
+  Report { credits: count_credits(channels, trace.stopped_at()), findings }
 }
 
 // Returns each channel as the log leaves it, and all of the findings but the cycles.
@@ -114,12 +123,18 @@ fn replay_hops(trace: Trace) -> (Channels, List<Finding>) {
     result.1.all_distinct(finding => (finding.kind, finding.channels))
   }
 
+  claim if succeeds {
+    leaked_in(result.1) == result.0.values().sum(channel => leaked_on(channel, end_of(trace)))
+  }
+
   hops = trace.hops()
   var channels = Channels(), findings = List<Finding>()
   for name, hop in hops {
     invariant channels.size + _rest.size() == hops.size
     invariant channels.keys() == hops.keys()[..channels.size]
     invariant every done, _ in channels { hops.has(done) and not _rest.has(done) }
+    invariant leaked_in(findings)
+      == channels.values().sum(channel => leaked_on(channel, end_of(trace)))
     invariant findings.all_distinct(finding => (finding.kind, finding.channels))
     invariant every finding in findings {
       finding.kind != :cycle and is_true_of(finding, trace) and not _rest.has(finding.channels[0])
@@ -130,9 +145,10 @@ fn replay_hops(trace: Trace) -> (Channels, List<Finding>) {
         or (flags_all(findings, declared, trace) and ends_as_logged(channels, declared, trace))
     }
 
-    outcome = replay.replay(hop.declared.buffer, hop.events)
-    found = hop_findings(name, outcome)
-    prove every finding in found { is_true_of_hop(finding, hop.declared.buffer, hop.events) }
+    outcome =
+      replay.replay(hop.declared.buffer, hop.events, hop.declared.deadline else trace.deadline)
+    found = hop_findings(name, outcome, trace.stopped_at())
+    prove every finding in found { is_true_of_hop(finding, hop.declared, trace) }
     prove every finding in found { is_true_of(finding, trace) }
     prove flags_all(found, hop.declared, trace)
     findings.append(found)
@@ -142,28 +158,29 @@ fn replay_hops(trace: Trace) -> (Channels, List<Finding>) {
   (channels, findings)
 }
 
-fn count_credits(channels: Channels) -> Credits {
+fn count_credits(channels: Channels, end: Time?) -> Credits {
   claim result.held + result.in_flight == result.total
   claim result.total == channels.values().sum(channel => channel.buffer)
   claim result.in_flight == channels.values().sum(channel => channel.in_flight.size)
+  claim result.pending == channels.values().sum(channel => pending_on(channel, end))
 
   Credits {
     total: Int(maps.sum(channels, channel => channel.buffer)),
     held: Int(maps.sum(channels, channel => channel.held)),
     in_flight: Int(maps.sum(channels, channel => channel.in_flight.size)),
+    pending: Int(maps.sum(channels, channel => channel.pending(end))),
   }
 }
 
-fn hop_findings(name: Str, outcome: Outcome) -> List<Finding> {
+fn hop_findings(name: Str, outcome: Outcome, end: Time?) -> List<Finding> {
   claim result.filter(finding => finding.kind == :imbalance).map(finding => finding.event)
     == if outcome.first_imbalance is some(first) { [first.event] } else { [] }
 
-  spec missing = outcome.channel.buffer - outcome.channel.held
-  claim result.count(finding => finding.kind == :leak) == if missing > 0 { 1 } else { 0 }
+  spec missing = lost(outcome.channel.in_flight.items(), outcome.channel.deadline, end)
+  claim result.count(finding => finding.kind == :leak) == if missing.size > 0 { 1 } else { 0 }
+  claim leaked_in(result) == missing.size
   claim every finding in result {
-    if finding.kind == :leak {
-      finding.count == missing and outcome.channel.in_flight.items().first()?.send == finding.event
-    }
+    if finding.kind == :leak { is_leak_of(finding, missing) }
   }
 
   claim every event in outcome.refused {
@@ -184,7 +201,7 @@ fn hop_findings(name: Str, outcome: Outcome) -> List<Finding> {
 
   [
     imbalance(name, outcome),
-    leak(name, outcome),
+    leak(name, outcome, end),
     refusals(name, outcome, :refused_send, "The sender had no credit to spend."),
     refusals(name, outcome, :refused_return, why_returns_were_refused(outcome)),
     refusals(name, outcome, :refused_wait, "No flit was in the buffer to wait."),
@@ -198,8 +215,8 @@ fn imbalance(name: Str, outcome: Outcome) -> Finding? {
   Finding { kind: :imbalance, channels: [name], event: first.event, count: none, detail }
 }
 
-fn leak(name: Str, outcome: Outcome) -> Finding? {
-  leaked = outcome.channel.in_flight.list()
+fn leak(name: Str, outcome: Outcome, end: Time?) -> Finding? {
+  leaked = outcome.channel.leaked(end)
   oldest = try leaked.first()
   count = leaked.size
   detail = "{count} of {outcome.channel.buffer.with_noun("credit", "credits")} never came back."

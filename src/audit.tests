@@ -23,7 +23,7 @@ test "a leak names the oldest send whose credit never came back" {
 
   report = audit(on_ring(events))
   expect report.findings[0].detail == "2 of 2 credits never came back."
-  expect report.credits == Credits { total: 5, held: 3, in_flight: 2 }
+  expect report.credits == Credits { total: 5, held: 3, in_flight: 2, pending: 0 }
 }
 
 test "each channel's first imbalance is flagged" {
@@ -99,6 +99,21 @@ test "a refused return's detail is true of each that it counts" {
     == [(some(2), "No matching credit was in flight to return.")]
 }
 
+test "a run ends at its last event on any channel, even one that's refused" {
+  trace = Trace { ..on_ring("spur send @0, spur send @1, b return @11"), deadline: 10 }
+  expect summary_of(trace) == ["leak spur at 1 @0 x1", "refused_return b at 3 @11 x1"]
+  expect audit(trace).credits.pending == 1
+  expect audit(trace).findings[0].detail == "1 of 2 credits never came back."
+}
+
+test "a channel's own deadline overrides the log's, whether it's longer or shorter" {
+  var trace = Trace { ..on_ring("a send @0, b send @0, c send @9"), deadline: 5, end: 10 }
+  trace.channels[0].deadline = 999_999_999_999_999
+  trace.channels[2].deadline = 0
+  expect summary_of(trace) == ["leak b at 2 @0 x1", "leak c at 3 @9 x1"]
+  expect audit(trace).credits.pending == 1
+}
+
 // ## Against the plain model
 
 type Place = a | b | c | spur
@@ -148,6 +163,12 @@ test "an audit of the ring agrees with the plain model" (
 test "an audit of any network agrees with the plain model" (seed: u64) {
   model = random_log(seed)
   expect summary_of(model.trace).sorted() == model.findings().sorted()
+  expect audit(model.trace).credits.pending == model.pending()
+}
+
+test "some random logs have both leaked and pending credits" {
+  reports = List.filled_by(50, seed => audit(random_log(u64(seed)).trace))
+  expect reports.any(report => 0 < report.credits.pending < report.credits.in_flight)
 }
 
 test "random logs have each kind of finding, several cycles, long ones and low counters" {

@@ -6,21 +6,47 @@ part of audit
 spec fn is_true_of(finding: Finding, trace: Trace) -> Bool {
   if finding.kind == :cycle { return is_true_cycle(finding, trace) }
   any declared in trace.channels {
-    finding.channels == [declared.name]
-      and is_true_of_hop(finding, declared.buffer, events_on(declared.name, trace.events))
+    finding.channels == [declared.name] and is_true_of_hop(finding, declared, trace)
   }
 }
 
-spec fn is_true_of_hop(finding: Finding, buffer: Int, events: [Event]) -> Bool {
+spec fn is_true_of_hop(finding: Finding, declared: Declared, trace: Trace) -> Bool {
+  (buffer, events) = (declared.buffer, events_on(declared.name, trace.events))
   match finding.kind {
     :imbalance => finding.count is none and is_first_to_break(finding.event, buffer, events)
-    :leak => finding.count is some(count)
-      and count == in_flight_after(buffer, events)
-      and unreturned(buffer, events).first()?.send == finding.event
+    :leak => is_leak_of(finding, lost_on(declared, trace))
     :cycle => false
     :refused_send | :refused_return | :refused_wait =>
       sums_up(finding, refused_among(buffer, events))
   }
+}
+
+// The finding counts these credits, and names the send of the oldest.
+spec fn is_leak_of(finding: Finding, credits: [Credit]) -> Bool {
+  credits.size > 0
+    and finding.event == credits[0].send
+    and finding.count is some(n)
+    and n == credits.size
+}
+
+spec fn lost_on(declared: Declared, trace: Trace) -> [Credit] {
+  lost(left_on(declared, trace), deadline_of(declared, trace), end_of(trace))
+}
+
+spec fn left_on(declared: Declared, trace: Trace) -> [Credit] {
+  unreturned(declared.buffer, events_on(declared.name, trace.events))
+}
+
+spec fn lost(credits: [Credit], deadline: Time?, end: Time?) -> [Credit] {
+  credits.filter(credit => not is_on_its_way(credit, deadline, end))
+}
+
+spec fn pending_among(credits: [Credit], deadline: Time?, end: Time?) -> Int {
+  credits.count(credit => is_on_its_way(credit, deadline, end))
+}
+
+spec fn leaked_in(findings: [Finding]) -> Int {
+  findings.sum(finding => if finding.kind == :leak and finding.count is some(n) { n } else { 0 })
 }
 
 spec fn is_first_to_break(number: Int, buffer: Int, events: [Event]) -> Bool {
@@ -34,16 +60,17 @@ spec fn is_first_to_break(number: Int, buffer: Int, events: [Event]) -> Bool {
 // The channel is flagged for each kind of thing that went wrong on it.
 spec fn flags_all(findings: [Finding], declared: Declared, trace: Trace) -> Bool {
   every kind: Kind {
-    if is_due(kind, declared.buffer, events_on(declared.name, trace.events)) {
+    if is_due(kind, declared, trace) {
       any finding in findings { finding.kind == kind and finding.channels == [declared.name] }
     }
   }
 }
 
-spec fn is_due(kind: Kind, buffer: Int, events: [Event]) -> Bool {
+spec fn is_due(kind: Kind, declared: Declared, trace: Trace) -> Bool {
+  (buffer, events) = (declared.buffer, events_on(declared.name, trace.events))
   match kind {
     :imbalance => not always_balances(buffer, events)
-    :leak => in_flight_after(buffer, events) > 0
+    :leak => lost_on(declared, trace).size > 0
     :cycle => false
     :refused_send | :refused_return | :refused_wait => any event in refused_among(buffer, events) {
       stands_for(kind, event.action)
@@ -69,6 +96,13 @@ spec fn are_totals_of(credits: Credits, trace: Trace) -> Bool {
   credits.total == trace.channels.sum(declared => declared.buffer)
     and credits.in_flight == trace.channels.sum(
       declared => in_flight_after(declared.buffer, events_on(declared.name, trace.events))
+    )
+    and credits.pending == trace.channels.sum(
+      declared => pending_among(
+        left_on(declared, trace),
+        deadline_of(declared, trace),
+        end_of(trace),
+      )
     )
     and credits.held + credits.in_flight == credits.total
 }
@@ -117,7 +151,17 @@ spec fn ends_as_logged(channels: Channels, declared: Declared, trace: Trace) -> 
   channels.get(declared.name) is some(channel)
     and channel.buffer == declared.buffer
     and channel.in_flight.size == in_flight_after(declared.buffer, events)
+    and channel.in_flight.items() == left_on(declared, trace)
+    and channel.deadline == deadline_of(declared, trace)
     and channel.wait == wait_after(declared.buffer, events)
+}
+
+spec fn leaked_on(channel: Channel, end: Time?) -> Int {
+  lost(channel.in_flight.items(), channel.deadline, end).size
+}
+
+spec fn pending_on(channel: Channel, end: Time?) -> Int {
+  pending_among(channel.in_flight.items(), channel.deadline, end)
 }
 
 spec fn is_end_of(channels: Channels, trace: Trace) -> Bool {
@@ -162,6 +206,9 @@ proof fn totals_agree(channels: Channels, trace: Trace) {
     == trace.channels.sum(declared => declared.buffer)
   claim channels.values().sum(channel => channel.in_flight.size) == trace.channels.sum(
     declared => in_flight_after(declared.buffer, events_on(declared.name, trace.events))
+  )
+  claim channels.values().sum(channel => pending_on(channel, end_of(trace))) == trace.channels.sum(
+    declared => pending_among(left_on(declared, trace), deadline_of(declared, trace), end_of(trace))
   )
 
   prove every at, declared in trace.channels {

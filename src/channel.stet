@@ -17,8 +17,10 @@ pub type Action =
 
 pub data Wait { on: Text, since: EventNumber }
 
+// `deadline` is how long a credit may stay in flight.
 pub type Channel {
   pub readonly buffer: BufferSize,
+  pub readonly deadline: Time?,
   pub readonly held: Size,
   pub readonly in_flight: InFlight,
   pub readonly wait: Wait?,
@@ -27,10 +29,11 @@ pub type Channel {
   // Only a flit can wait.
   claim @wait is none or @in_flight.size > 0
 
-pub fn Channel.new(buffer: BufferSize) -> Channel {
+pub fn Channel.new(buffer: BufferSize, deadline: Time? = none) -> Channel {
   claim result.buffer == buffer and result.held == buffer and result.wait is none
+  claim result.deadline == deadline
 
-  Channel { buffer, held: buffer, in_flight: InFlight(), wait: none }
+  Channel { buffer, deadline, held: buffer, in_flight: InFlight(), wait: none }
 }
 
 // Returns false if the event is refused.
@@ -43,7 +46,7 @@ pub fn Channel.apply(edit self, action: Action, event: EventNumber, time: Time? 
   }
 
   claim if not result { identical(self, old self) }
-  claim @buffer == old @buffer
+  claim @buffer == old @buffer and @deadline == old @deadline
   claim if result {
     match action {
       :send(_) => @held == old @held - 1 and @wait == old @wait
@@ -78,4 +81,32 @@ pub fn Channel.apply(edit self, action: Action, event: EventNumber, time: Time? 
   }
 
   true
+}
+
+// The credits that count as lost if the run stops at `end`, oldest first.
+pub fn Channel.leaked(self, end: Time?) -> List<Credit> {
+  claim result == @in_flight.items().filter(credit => not is_on_its_way(credit, @deadline, end))
+
+  @in_flight.list().filter(credit => not (@time_left(credit, end) is some(left) and left >= 0))
+}
+
+// How many credits are still on their way if the run stops at `end`.
+pub fn Channel.pending(self, end: Time?) -> Size {
+  claim result == @in_flight.items().count(credit => is_on_its_way(credit, @deadline, end))
+
+  @in_flight.size - @leaked(end).size
+}
+
+// This is below zero once the credit is past its deadline, and none if it has no deadline.
+fn Channel.time_left(self, credit: Credit, now: Time?) -> Int? {
+  (try credit.time) + (try @deadline) - (try now)
+}
+
+// ## What a deadline means
+
+pub spec fn is_on_its_way(credit: Credit, deadline: Time?, end: Time?) -> Bool {
+  deadline is some(allowed)
+    and credit.time is some(sent)
+    and end is some(stopped)
+    and stopped <= sent + allowed
 }

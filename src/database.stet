@@ -105,6 +105,13 @@ pub Migrations is db.Schema {
     ).ignorable(),
     db_rules.always("log_has_its_findings", "finding_tally", "stated = saved").ignorable(),
     db.step("add_finding_time", "alter table finding add column time bigint").ignorable(),
+    db.step(
+      "add_log_pending",
+      """
+        alter table log add column credits_pending bigint not null default 0,
+          add constraint pending_in_flight check (credits_pending between 0 and credits_in_flight)
+        """,
+    ).ignorable(),
   ]
 
   // No statement may name a table directly. That keeps them all away from `finding_tally`, which is

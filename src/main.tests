@@ -63,7 +63,7 @@ test "an upload is audited" {
     reply = upload(sign_up("ann"), deadlock)
     expect reply.status() == 201 and reply.text_at("design") == "ring"
     expect reply.int_at("event_count") == 6 and reply.int_at("finding_count") == 4
-    expect reply.json_at("credits") == `{"total":5,"held":2,"in_flight":3}`
+    expect reply.json_at("credits") == `{"total":5,"held":2,"in_flight":3,"pending":0}`
     expect upload(anonymous(), deadlock).status() == 401
   })
 }
@@ -177,6 +177,8 @@ test "the database refuses totals that don't add up" {
     with db.Pool = db.new_pool(), db.Db = test_db.of_scene() {
       expect db.execute("update log set credits_held = 3, credits_in_flight = 2") == 1
       expect db.execute("update log set credits_held = 4") fails error.Error { .. }
+      expect db.execute("update log set credits_pending = 2") == 1
+      expect db.execute("update log set credits_pending = 3") fails error.Error { .. }
     }
   })
 }
@@ -234,6 +236,29 @@ test "a log from before the tally is held to its findings too" {
     expect refusal_of("delete from finding").contains("log_has_its_findings")
     expect refusal_of("with gone as (delete from finding) update log set finding_count = 0")
       == "accepted"
+  })
+}
+
+test "a log from before times keeps its leak, and has nothing pending" {
+  old_rows: [Sql] = [
+    "insert into st_member (id, name, stamp) values ('m', 'old', '0')",
+    """
+      insert into log (
+        owner_id, design, revision, bytes, event_count, finding_count,
+        credits_total, credits_held, credits_in_flight)
+      values ('m', 'ring', 'r1', 0, 1, 1, 4, 3, 1)
+      """,
+    "insert into finding select id, 0, 'leak', array['a'], 1, 1, 'Lost.' from log",
+  ]
+
+  test_db.run(main, database.Migrations.steps[..6], inserts: old_rows, () => {
+    ann = sign_up("ann")
+    expect refusal_of("update log set owner_id = (select id from st_member where name = 'ann')")
+      == "accepted"
+    expect ann.get("/logs/1").json_at("credits") == `{"total":4,"held":3,"in_flight":1,"pending":0}`
+    expect ann.get("/logs/1/findings").json_at("items")
+      == `[{"kind":"leak","channels":["a"],"event":1,"count":1,"detail":"Lost."}]`
+    expect ann.get("/logs/1/findings.csv").body.ends_with("ring,r1,leak,a,1,1,Lost.,\r\n")
   })
 }
 
@@ -691,7 +716,8 @@ test "no mix of writes stores more keys than an account's quota" (first: Write, 
 
 fn set_up_designer(name: Str) -> Customer {
   designer = sign_up(name)
-  base = upload(designer, "a send", "{name} 1", design: name).int_at("id")
+  timed = Trace { ..on_ring("a send @1", "{name} 1", design: name), deadline: 2, end: 9 }
+  base = designer.post("/logs", json.encode(timed)).int_at("id")
   id = upload(designer, deadlock, "{name} 2", design: name).int_at("id")
   _ = designer.get("/logs/{id}/comparison?base={base}")
   for reviewer in ["{name}_first", "{name}_second", "{name}_third"] {

@@ -5,7 +5,7 @@ import ./channel { Time }
 import ./trace { Declared, EventKind, Logged, Name, Trace }
 
 // `sends` has the numbers of those whose credits are still out.
-data Tally { buffer: Int, sends: List<Int> = [], on: Text = "", since: Int = 0 }
+data Tally { buffer: Int, deadline: Int?, sends: List<Int> = [], on: Text = "", since: Int = 0 }
 
 fn Tally.in_flight(self) -> Int { @sends.size }
 
@@ -16,10 +16,13 @@ pub type Model {
   broken: Map<Text, Int> = Map(),
 }
 
-pub fn Model.new(channels: [Declared]) -> Model {
+pub fn Model.new(channels: [Declared], deadline: Time? = none) -> Model {
   Model {
-    trace: Trace { design: "model", revision: "r1", channels, events: [] },
-    tallies: Map.of(channels, each => (each.name, Tally { buffer: each.buffer })),
+    trace: Trace { design: "model", revision: "r1", deadline, channels, events: [] },
+    tallies: Map.of(
+      channels,
+      each => (each.name, Tally { buffer: each.buffer, deadline: each.deadline else deadline }),
+    ),
   }
 }
 
@@ -75,9 +78,8 @@ pub fn Model.findings(self) -> List<Text> {
   var found = @broken.map((name, number) => "imbalance {name} {@at(number)}")
   for what, numbers in @refused { found.push("{what} {@at(numbers[0])} x{numbers.size}") }
   for name, tally in @tallies {
-    if tally.in_flight() > 0 {
-      found.push("leak {name} {@at(tally.sends[0])} x{tally.in_flight()}")
-    }
+    leaked = tally.sends.filter(send => not @is_pending(send, tally))
+    if leaked.min() is some(oldest) { found.push("leak {name} {@at(oldest)} x{leaked.size}") }
 
     if @cycle_through(name) is some(cycle) and cycle.all(other => name <= other) {
       var latest = 0
@@ -87,6 +89,19 @@ pub fn Model.findings(self) -> List<Text> {
   }
 
   found
+}
+
+pub fn Model.pending(self) -> Int {
+  @tallies.values().sum(tally => tally.sends.count(send => @is_pending(send, tally)))
+}
+
+fn Model.is_pending(self, send: Int, tally: Tally) -> Bool {
+  deadline = tally.deadline else return false
+  (@trace.end else @time_of(@trace.events.size)) - @time_of(send) <= deadline
+}
+
+fn Model.time_of(self, number: Int) -> Int {
+  @trace.events[number - 1].time else panic("a log with a deadline has times")
 }
 
 fn Model.at(self, number: Int) -> Text {
@@ -112,6 +127,7 @@ fn Model.cycle_through(self, start: Str) -> List<Text>? {
 // and as many name some of their flits.
 pub fn random_log(seed: u64) -> Model {
   var rng = random.new(seed)
+  (is_timed, has_flits) = (rng.below(3) > 0, rng.below(3) > 0)
   nodes = 1 + rng.below(4)
   var channels = List<Declared>()
   for at in 0..1 + rng.below(16) {
@@ -121,13 +137,13 @@ pub fn random_log(seed: u64) -> Model {
       from: "n{from}",
       to: "n{to}",
       buffer: 1 + rng.below(6),
+      deadline: if is_timed { random_deadline(edit rng) } else { none },
     })
   }
 
   rng.shuffle(edit channels)
   returns_in_ten = rng.below(6)
-  (is_timed, has_flits) = (rng.below(3) > 0, rng.below(3) > 0)
-  var model = Model(channels), now = 0
+  var model = Model(channels, if is_timed { random_deadline(edit rng) } else { none }), now = 0
   for _ in 0..rng.below(30 * channels.size) {
     own = channels[rng.below(channels.size)]
     next = rng.choice(channels.filter(other => other.from == own.to))?.name else ""
@@ -153,5 +169,10 @@ pub fn random_log(seed: u64) -> Model {
     model.log(own.name, event, next, counter_error, if is_timed { now } else { none }, flit)
   }
 
+  if is_timed and rng.below(2) == 0 { model.trace.end = now + rng.below(20) }
   model
+}
+
+fn random_deadline(edit rng: random.Rng) -> Time? {
+  if rng.below(2) == 0 { rng.below(40) } else { none }
 }

@@ -11,8 +11,8 @@ pub data Imbalance { event: EventNumber, logged_held: Int, in_flight: Size }
 
 pub data Outcome { channel: Channel, first_imbalance: Imbalance?, refused: List<Event> }
 
-pub fn replay(buffer: BufferSize, events: [Event]) -> Outcome {
-  claim result.channel.buffer == buffer
+pub fn replay(buffer: BufferSize, events: [Event], deadline: Time? = none) -> Outcome {
+  claim result.channel.buffer == buffer and result.channel.deadline == deadline
   claim result.channel.in_flight.size == in_flight_after(buffer, events)
   claim result.channel.in_flight.items() == unreturned(buffer, events)
   claim result.channel.wait == wait_after(buffer, events)
@@ -25,9 +25,11 @@ pub fn replay(buffer: BufferSize, events: [Event]) -> Outcome {
   // A channel is never left waiting on a wait that isn't in its log, or that has ended.
   claim if result.channel.wait is some(wait) { still_stands(wait, buffer, events) }
 
-  var channel = Channel(buffer), first_imbalance: Imbalance? = none, refused = List<Event>()
+  var channel = Channel(buffer, deadline)
+  var first_imbalance: Imbalance? = none
+  var refused = List<Event>()
   for at, event in events {
-    invariant channel.buffer == buffer
+    invariant channel.buffer == buffer and channel.deadline == deadline
     invariant channel.in_flight.size == in_flight_after(buffer, events[..at])
     invariant channel.in_flight.items() == unreturned(buffer, events[..at])
     invariant channel.wait == wait_after(buffer, events[..at])

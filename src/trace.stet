@@ -11,8 +11,15 @@ pub type Name = Text
   where 1 <= it.size <= 100 and not it.chars.any(char => char.is_unsafe_to_print()),
     "must be 1 to 100 bytes, with no control characters"
 
-// A channel is one hop of a path, from a sender's node to a receiver's.
-pub data Declared is Json { name: Name, from: Name, to: Name, buffer: BufferSize }
+// A channel is one hop of a path, from a sender's node to a receiver's. Its own deadline
+// overrides the log's.
+pub data Declared is Json {
+  name: Name,
+  from: Name,
+  to: Name,
+  buffer: BufferSize,
+  deadline: Time? = none,
+}
 
 pub type EventKind = send | return_credit | wait
 pub EventKind is Json { return_credit as "return" }
@@ -29,6 +36,8 @@ pub data Logged is Json {
 pub data Trace is Json {
   design: Name,
   revision: Name,
+  deadline: Time? = none,
+  end: Time? = none,
   channels: List<Declared>,
   events: List<Logged>,
 }
@@ -36,7 +45,7 @@ pub data Trace is Json {
 pub data Hop { declared: Declared, events: List<Event> }
 
 // Returns each channel's events, in the log's order. Fails with 400 if the log contradicts its own
-// list of channels, or its times are out of order.
+// list of channels, or its times are missing or out of order.
 pub fn Trace.hops(self) -> Map<Text, Hop> {
   claim succeeds == is_well_formed(self)
   claim if succeeds { are_hops_of(result, @channels, @events) }
@@ -75,10 +84,21 @@ pub fn Trace.hops(self) -> Map<Text, Hop> {
   hops
 }
 
+// When the run stopped. It's none if the log doesn't say, and has no times.
+pub fn Trace.stopped_at(self) -> Time? {
+  claim result == end_of(self)
+
+  @end else @events.last()?.time
+}
+
 fn Trace.check_times(self) {
   claim succeeds == has_good_times(self)
 
-  if @events.all(logged => logged.time is none) { return }
+  is_timed = @end is not none
+    or @deadline is not none
+    or @channels.any(each => each.deadline is not none)
+    or @events.any(logged => logged.time is not none)
+  if not is_timed { return }
 
   var latest: Time = 0
   for at, logged in @events {
@@ -86,13 +106,18 @@ fn Trace.check_times(self) {
     invariant every earlier in @events[..at] { earlier.time is some(time) and time <= latest }
     invariant if at == 0 { latest == 0 } else { @events[at - 1].time == latest }
 
-    time = logged.time
-      else fail error.bad_request("event {at + 1} has no \"time\", but another event has")
+    time = logged.time else fail error.bad_request(
+      "event {at + 1} has no \"time\", but the log has times or deadlines"
+    )
     if time < latest {
       fail error.bad_request("event {at + 1} is earlier than the one before")
     }
 
     latest = time
+  }
+
+  if @end is some(end) and end < latest {
+    fail error.bad_request("the \"end\" is before the last event")
   }
 }
 
@@ -131,7 +156,25 @@ pub spec fn is_well_formed(trace: Trace) -> Bool {
 }
 
 spec fn has_good_times(trace: Trace) -> Bool {
-  are_in_time_order(trace.events) or every logged in trace.events { logged.time is none }
+  if are_in_time_order(trace.events) {
+    every logged in trace.events {
+      if logged.time is some(time) and trace.end is some(end) { time <= end }
+    }
+  } else {
+    trace.end is none
+      and trace.deadline is none
+      and (every declared in trace.channels { declared.deadline is none })
+      and every logged in trace.events { logged.time is none }
+  }
+}
+
+pub spec fn end_of(trace: Trace) -> Time? {
+  if trace.end is not none or trace.events.size == 0 { return trace.end }
+  trace.events[trace.events.size - 1].time
+}
+
+pub spec fn deadline_of(declared: Declared, trace: Trace) -> Time? {
+  if declared.deadline is none { trace.deadline } else { declared.deadline }
 }
 
 // Each event has a time, and none is less than an earlier one.

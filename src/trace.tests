@@ -33,9 +33,25 @@ test "an event has to fit the declared channels" {
 
 test "every event has a time or none does, and time never goes back" {
   expect complaint(on_ring("a send @5, b send @4")) == "event 2 is earlier than the one before"
-  expect complaint(on_ring("a send @5, a return")) == `event 2 has no "time", but another event has`
-  expect complaint(on_ring("a send, a return @0")) == `event 1 has no "time", but another event has`
+  expect complaint(on_ring("a send @5, a return"))
+    == `event 2 has no "time", but the log has times or deadlines`
+  expect complaint(on_ring("a send, a return @0"))
+    == `event 1 has no "time", but the log has times or deadlines`
   expect complaint(on_ring("a send @0, b send @0, a return @7")) == "accepted"
+}
+
+test "an end or a deadline needs times, and the end can't come before an event" {
+  untimed = on_ring("a send")
+  var own_deadline = untimed
+  own_deadline.channels[3].deadline = 0
+  for trace in [Trace { ..untimed, end: 0 }, Trace { ..untimed, deadline: 0 }, own_deadline] {
+    expect complaint(trace) == `event 1 has no "time", but the log has times or deadlines`
+    expect complaint(Trace { ..trace, events: [] }) == "accepted"
+  }
+
+  timed = on_ring("a send @1, b send @5")
+  expect complaint(Trace { ..timed, end: 4 }) == `the "end" is before the last event`
+  expect complaint(Trace { ..timed, end: 5 }) == "accepted"
 }
 
 test "channels have different names, and there's a limit to them" {

@@ -45,10 +45,10 @@ fn save(writer: Writer, edit tx: Tx, upload: Upload) -> Created<AuditedLog> {
   id = tx.execute_one<Int>("""
     insert into {access.own_logs(caller)} (
       owner_id, design, revision, bytes, event_count, finding_count,
-      credits_total, credits_held, credits_in_flight)
+      credits_total, credits_held, credits_in_flight, credits_pending)
     values (
       {caller.id}, {upload.design}, {upload.revision}, {upload.source.size}, {upload.event_count},
-      {findings.size}, {credits.total}, {credits.held}, {credits.in_flight})
+      {findings.size}, {credits.total}, {credits.held}, {credits.in_flight}, {credits.pending})
     on conflict (owner_id, design, revision) do nothing returning id
     """)
     else fail error.conflict("that revision already has a log", code: "revision_taken")
