@@ -8,17 +8,18 @@ import ./channel { Action, Channel, EventNumber, Time, Wait, is_on_its_way }
 import ./cycles { Channels, covers, is_real, starts_at_least, starves_for }
 import ./in_flight { Credit }
 import ./replay {
-  Event, Outcome, always_balances, in_flight_after, refused_among, unreturned, wait_after,
+  Event, Outcome, always_balances, in_flight_after, late_returns, refused_among, unreturned,
+  wait_after,
 }
 import ./trace { Declared, Trace, deadline_of, end_of, events_on, is_well_formed }
 
-pub type Kind = imbalance | leak | cycle | refused_send | refused_return | refused_wait
+pub type Kind = imbalance | leak | late | cycle | refused_send | refused_return | refused_wait
 pub Kind is Json
 pub Kind is Row
 
 // A log has at most one finding for each kind and list of channels. Only a cycle has several
-// channels. `count` is how many credits leaked, or how many events were refused. `time` is the
-// event's, if the log has times.
+// channels. `count` is how many credits leaked or were late, or how many events were refused.
+// `time` is the event's, if the log has times.
 pub data Finding {
   kind: Kind,
   channels: List<Text>,
@@ -183,6 +184,7 @@ fn hop_findings(name: Str, outcome: Outcome, end: Time?) -> List<Finding> {
     if finding.kind == :leak { is_leak_of(finding, missing) }
   }
 
+  claim result.any(finding => finding.kind == :late) == (outcome.channel.late.size > 0)
   claim every event in outcome.refused {
     any finding in result { stands_for(finding.kind, event.action) }
   }
@@ -191,6 +193,7 @@ fn hop_findings(name: Str, outcome: Outcome, end: Time?) -> List<Finding> {
     match finding.kind {
       :imbalance => finding.count is none
       :leak => true
+      :late => counts_late(finding, outcome.channel.late)
       :cycle => false
       :refused_send | :refused_return | :refused_wait => sums_up(finding, outcome.refused)
     }
@@ -202,6 +205,7 @@ fn hop_findings(name: Str, outcome: Outcome, end: Time?) -> List<Finding> {
   [
     imbalance(name, outcome),
     leak(name, outcome, end),
+    late(name, outcome),
     refusals(name, outcome, :refused_send, "The sender had no credit to spend."),
     refusals(name, outcome, :refused_return, why_returns_were_refused(outcome)),
     refusals(name, outcome, :refused_wait, "No flit was in the buffer to wait."),
@@ -221,6 +225,13 @@ fn leak(name: Str, outcome: Outcome, end: Time?) -> Finding? {
   count = leaked.size
   detail = "{count} of {outcome.channel.buffer.with_noun("credit", "credits")} never came back."
   Finding { kind: :leak, channels: [name], event: oldest.send, count, detail }
+}
+
+fn late(name: Str, outcome: Outcome) -> Finding? {
+  first = try outcome.channel.late.first()
+  count = outcome.channel.late.size
+  detail = "{count.with_noun("credit", "credits")} came back after the deadline."
+  Finding { kind: :late, channels: [name], event: first, count, detail }
 }
 
 table refusal_kind(action: Action) -> Kind {

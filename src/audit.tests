@@ -114,6 +114,15 @@ test "a channel's own deadline overrides the log's, whether it's longer or short
   expect audit(trace).credits.pending == 1
 }
 
+test "a return is late by the credit that it gives back, and a refused one never is" {
+  events =
+    "spur send #p @0, spur send #q @8, spur return #q @12, spur return #x @12, spur return @12"
+  trace = Trace { ..on_ring(events), deadline: 4 }
+  expect summary_of(trace) == ["refused_return spur at 4 @12 x1", "late spur at 5 @12 x1"]
+  expect audit(trace).findings[1].detail == "1 credit came back after the deadline."
+  expect summary(events) == ["refused_return spur at 4 @12 x1"]
+}
+
 // ## Against the plain model
 
 type Place = a | b | c | spur

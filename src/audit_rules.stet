@@ -15,6 +15,7 @@ spec fn is_true_of_hop(finding: Finding, declared: Declared, trace: Trace) -> Bo
   match finding.kind {
     :imbalance => finding.count is none and is_first_to_break(finding.event, buffer, events)
     :leak => is_leak_of(finding, lost_on(declared, trace))
+    :late => counts_late(finding, late_on(declared, trace))
     :cycle => false
     :refused_send | :refused_return | :refused_wait =>
       sums_up(finding, refused_among(buffer, events))
@@ -49,6 +50,22 @@ spec fn leaked_in(findings: [Finding]) -> Int {
   findings.sum(finding => if finding.kind == :leak and finding.count is some(n) { n } else { 0 })
 }
 
+// The finding counts these returns, and names the first.
+spec fn counts_late(finding: Finding, returns: [EventNumber]) -> Bool {
+  returns.size > 0
+    and finding.event == returns[0]
+    and finding.count is some(n)
+    and n == returns.size
+}
+
+spec fn late_on(declared: Declared, trace: Trace) -> [EventNumber] {
+  late_returns(
+    declared.buffer,
+    events_on(declared.name, trace.events),
+    deadline_of(declared, trace),
+  )
+}
+
 spec fn is_first_to_break(number: Int, buffer: Int, events: [Event]) -> Bool {
   any at in 0..events.size {
     events[at].number == number
@@ -71,6 +88,7 @@ spec fn is_due(kind: Kind, declared: Declared, trace: Trace) -> Bool {
   match kind {
     :imbalance => not always_balances(buffer, events)
     :leak => lost_on(declared, trace).size > 0
+    :late => late_on(declared, trace).size > 0
     :cycle => false
     :refused_send | :refused_return | :refused_wait => any event in refused_among(buffer, events) {
       stands_for(kind, event.action)

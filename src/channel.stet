@@ -17,13 +17,14 @@ pub type Action =
 
 pub data Wait { on: Text, since: EventNumber }
 
-// `deadline` is how long a credit may stay in flight.
+// `deadline` is how long a credit may stay in flight, and `late` has the returns that took longer.
 pub type Channel {
   pub readonly buffer: BufferSize,
   pub readonly deadline: Time?,
   pub readonly held: Size,
   pub readonly in_flight: InFlight,
   pub readonly wait: Wait?,
+  pub readonly late: List<EventNumber>,
 }
   claim @held + @in_flight.size == @buffer
   // Only a flit can wait.
@@ -31,9 +32,9 @@ pub type Channel {
 
 pub fn Channel.new(buffer: BufferSize, deadline: Time? = none) -> Channel {
   claim result.buffer == buffer and result.held == buffer and result.wait is none
-  claim result.deadline == deadline
+  claim result.deadline == deadline and result.late.is_empty()
 
-  Channel { buffer, deadline, held: buffer, in_flight: InFlight(), wait: none }
+  Channel { buffer, deadline, held: buffer, in_flight: InFlight(), wait: none, late: [] }
 }
 
 // Returns false if the event is refused.
@@ -63,6 +64,9 @@ pub fn Channel.apply(edit self, action: Action, event: EventNumber, time: Time? 
     }
   }
 
+  claim @late
+    == if comes_late(action, time, before, @deadline) { old @late + [event] } else { old @late }
+
   match action {
     :send(flit) => {
       if @held == 0 { return false }
@@ -70,9 +74,10 @@ pub fn Channel.apply(edit self, action: Action, event: EventNumber, time: Time? 
       @in_flight.add(Credit { send: event, time, flit })
     }
     :return_credit(flit) => {
-      if @in_flight.give_back(flit) is none { return false }
+      credit = @in_flight.give_back(flit) else return false
       @held += 1
       @wait = none  // The buffer is moving again.
+      if @time_left(credit, time) is some(left) and left < 0 { @late.push(event) }
     }
     :wait_on(on) => {
       if @in_flight.size == 0 { return false }
@@ -109,4 +114,13 @@ pub spec fn is_on_its_way(credit: Credit, deadline: Time?, end: Time?) -> Bool {
     and credit.time is some(sent)
     and end is some(stopped)
     and stopped <= sent + allowed
+}
+
+// The action gives back one of these credits, more than the deadline after its send.
+pub spec fn comes_late(action: Action, time: Time?, credits: [Credit], deadline: Time?) -> Bool {
+  action is :return_credit(flit)
+    and oldest_match(credits, flit)?.time is some(sent)
+    and time is some(returned)
+    and deadline is some(allowed)
+    and returned - sent > allowed
 }

@@ -112,6 +112,8 @@ pub Migrations is db.Schema {
           add constraint pending_in_flight check (credits_pending between 0 and credits_in_flight)
         """,
     ).ignorable(),
+    // An older build can't read a `late` finding, so this keeps a deploy from going back to one.
+    db.step("late_findings", "select 1 as late_findings"),
   ]
 
   // No statement may name a table directly. That keeps them all away from `finding_tally`, which is

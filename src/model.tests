@@ -12,7 +12,7 @@ fn Tally.in_flight(self) -> Int { @sends.size }
 pub type Model {
   pub readonly trace: Trace,
   tallies: Map<Text, Tally>,
-  refused: Map<Text, List<Int>> = Map(),
+  counted: Map<Text, List<Int>> = Map(),  // The events that were refused or late.
   broken: Map<Text, Int> = Map(),
 }
 
@@ -47,13 +47,18 @@ pub fn Model.log(
 
   if is_refused {
     word = if event == :return_credit { "return" } else { event.name }
-    @refused.get_or_insert("refused_{word} {name}", []).push(number)
+    @counted.get_or_insert("refused_{word} {name}", []).push(number)
   } else {
     match event {
       :send => tally.sends.push(number)
       :return_credit => {
         tally.sends.retain(send => send != answered)
         tally.on = ""
+        if tally.deadline is some(deadline) and answered is some(send) and time is some(now) {
+          if @trace.events[send - 1].time is some(sent) and now > sent + deadline {
+            @counted.get_or_insert("late {name}", []).push(number)
+          }
+        }
       }
       :wait => {
         tally.on = next
@@ -76,7 +81,7 @@ pub fn Model.log(
 // The findings, in no particular order, and worded as audit.tests words them.
 pub fn Model.findings(self) -> List<Text> {
   var found = @broken.map((name, number) => "imbalance {name} {@at(number)}")
-  for what, numbers in @refused { found.push("{what} {@at(numbers[0])} x{numbers.size}") }
+  for what, numbers in @counted { found.push("{what} {@at(numbers[0])} x{numbers.size}") }
   for name, tally in @tallies {
     leaked = tally.sends.filter(send => not @is_pending(send, tally))
     if leaked.min() is some(oldest) { found.push("leak {name} {@at(oldest)} x{leaked.size}") }

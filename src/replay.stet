@@ -1,6 +1,6 @@
 // Replays one hop of a path. A channel's counts depend only on its own events, so each hop is
 // replayed by itself.
-import ./channel { Action, BufferSize, Channel, EventNumber, Time, Wait }
+import ./channel { Action, BufferSize, Channel, EventNumber, Time, Wait, comes_late }
 import ./in_flight { Credit, matches, without_oldest_match }
 
 // `logged_held` is the sender's own counter just after the event, if the log has it.
@@ -16,6 +16,7 @@ pub fn replay(buffer: BufferSize, events: [Event], deadline: Time? = none) -> Ou
   claim result.channel.in_flight.size == in_flight_after(buffer, events)
   claim result.channel.in_flight.items() == unreturned(buffer, events)
   claim result.channel.wait == wait_after(buffer, events)
+  claim result.channel.late == late_returns(buffer, events, deadline)
   claim result.refused == refused_among(buffer, events)
   claim is_first_imbalance(result.first_imbalance, buffer, events)
 
@@ -34,6 +35,7 @@ pub fn replay(buffer: BufferSize, events: [Event], deadline: Time? = none) -> Ou
     invariant channel.in_flight.items() == unreturned(buffer, events[..at])
     invariant channel.wait == wait_after(buffer, events[..at])
     invariant if channel.wait is some(wait) { still_stands(wait, buffer, events[..at]) }
+    invariant channel.late == late_returns(buffer, events[..at], deadline)
     invariant refused == refused_among(buffer, events[..at])
     invariant is_first_imbalance(first_imbalance, buffer, events[..at])
     invariant channel.in_flight.size == net_sends(events[..at]) - net_sends(refused)
@@ -122,6 +124,17 @@ pub spec fn refused_among(buffer: Int, events: [Event]) -> [Event] {
     refused + [last]
   } else {
     refused
+  }
+}
+
+pub spec fn late_returns(buffer: Int, events: [Event], deadline: Time?) -> [EventNumber] {
+  last = events.last() else return []
+  earlier = events[..events.size - 1]
+  late = late_returns(buffer, earlier, deadline)
+  if comes_late(last.action, last.time, unreturned(buffer, earlier), deadline) {
+    late + [last.number]
+  } else {
+    late
   }
 }
 
