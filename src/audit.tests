@@ -1,15 +1,11 @@
 import ./model { Model, random_log }
-import ./samples { deadlock, on_ring, ring }
+import ./samples { deadlock, in_brief, on_ring, ring }
 import ./trace { EventKind }
 
 fn summary(events: Str) -> List<Text> { summary_of(on_ring(events)) }
 
 fn summary_of(trace: Trace) -> List<Text> {
-  audit(trace).findings.map(finding => {
-    count = finding.count.map(n => " x{n}") else ""
-    time = finding.time.map(time => " @{time}") else ""
-    "{finding.kind} {finding.channels.join(">")} at {finding.event}{time}{count}"
-  })
+  audit(trace).findings.map(finding => in_brief(finding))
 }
 
 test "a flit that crosses two hops and leaves has no findings" {

@@ -12,10 +12,11 @@ import server/scenarios { Reply, TestClient, anonymous, as_user, becomes_true, k
 import server/test_db
 import server/two_worlds
 import ./audit { Finding }
+import ./channel { Time }
 import ./comparison
 import ./model { random_log }
-import ./samples { deadlock, deadlock_of, on_ring }
-import ./trace { Trace }
+import ./samples { deadlock, deadlock_of, in_brief, on_ring }
+import ./trace { Declared, Trace }
 
 with scenarios
 
@@ -405,6 +406,138 @@ test "a cycle of two channels isn't exported as one of three" {
   })
 }
 
+// ## Lost, late and pending credits
+
+// A log whose one channel, a, has a buffer of 4.
+fn on_one(events: Str, revision: Str = "r1", deadline: Time? = none, end: Time? = none) -> Trace {
+  channels: List<Declared> = [Declared { name: "a", from: "n0", to: "n1", buffer: 4 }]
+  Trace { ..on_ring(events, revision, design: "d"), channels, deadline, end }
+}
+
+fn post_log(client: TestClient, trace: Trace) -> Reply { client.post("/logs", json.encode(trace)) }
+
+// Uploads the log, and reads back its findings and then its number of pending credits.
+fn audited(client: TestClient, trace: Trace) -> List<Text> {
+  id = post_log(client, trace).int_at("id")
+  paged_findings(client, id).map(finding => in_brief(finding))
+    + ["pending {client.get("/logs/{id}").int_at("credits.pending")}"]
+}
+
+test "a credit is pending up to its deadline, and leaked after that" {
+  with_server(() => {
+    (ann, sends) = (sign_up("ann"), "a send @9, a send @10, a send @20")
+    expect audited(ann, on_one(sends, "r1", deadline: 10)) == ["leak a at 1 @9 x1", "pending 2"]
+    expect ann.get("/logs/1").json_at("credits") == `{"total":4,"held":1,"in_flight":3,"pending":2}`
+    expect audited(ann, on_one(sends, "r2", deadline: 10, end: 30))
+      == ["leak a at 1 @9 x2", "pending 1"]
+    expect audited(ann, on_one(sends, "r3", deadline: 11)) == ["pending 3"]
+    expect audited(ann, on_one(sends, "r4")) == ["leak a at 1 @9 x3", "pending 0"]
+    expect column(ann.get("/logs?flagged=true"), "revision") == ["r4", "r2", "r1"]
+  })
+}
+
+test "only its flit's name shows that a credit was lost on a busy channel" {
+  with_server(() => {
+    ann = sign_up("ann")
+    events =
+      "a send #p @0, a send #q @1, a return #q @3, a send #r @50, a return #r @52, a send #s @55"
+    var trace = on_one(events, deadline: 10)
+    expect audited(ann, trace) == ["leak a at 1 @0 x1", "pending 1"]
+    expect ann.get("/logs/1").int_at("credits.in_flight") == 2
+
+    trace.revision = "r2"
+    for edit logged in trace.events { logged.flit = none }
+    expect audited(ann, trace) == ["late a at 5 @52 x1", "pending 2"]
+
+    changes = ann.get("/logs/2/comparison")
+    expect column(changes, "kind", "findings.new") == ["late"]
+    expect column(changes, "kind", "findings.gone") == ["leak"]
+    expect changes.int_at("findings.remaining.size") == 0
+  })
+}
+
+test "a channel's late returns are one finding, which is filtered and exported" {
+  with_server(() => {
+    ann = sign_up("ann")
+    events = "a send @0, b send @0, b return @2, b send @2, b return @5, a return @10, b send @10, b return @14"
+    var trace = on_one(events, deadline: 10)
+    trace.channels.push(Declared { name: "b", from: "n1", to: "n2", buffer: 4, deadline: 2 })
+    uploaded = post_log(ann, trace)
+    expect ann.get("/logs/1/findings?kind=late").json_at("items")
+      == `[{"kind":"late","channels":["b"],"event":5,"time":5,"count":2,"detail":"2 credits came back after the deadline."}]`
+    expect ann.get("/logs/1/findings?kind=leak").int_at("items.size") == 0
+    expect exported_lines(ann, uploaded) == [
+      "design,revision,kind,channels,event,count,detail,time",
+      "d,r1,late,b,5,2,2 credits came back after the deadline.,5",
+    ]
+  })
+}
+
+test "flits need no times" {
+  with_server(() => {
+    ann = sign_up("ann")
+    uploaded =
+      post_log(ann, on_one("a send #p, a send #q, a send #p, a return #p, a return #x 2, a return"))
+    expect uploaded.int_at("credits.pending") == 0
+    expect not ann.get("/logs/1/findings").body.contains(`"time"`)
+    expect exported_lines(ann, uploaded)[1..] == [
+      "d,r1,leak,a,3,1,1 of 4 credits never came back.,",
+      "d,r1,refused_return,a,5,1,No matching credit was in flight to return.,",
+    ]
+  })
+}
+
+test "a cycle outlasts a refused return, and is reported though its credits are pending" {
+  with_server(() => {
+    events =
+      "east send #p @0, west send #q @0, east wait west @1, west wait east @1, east return #x @2"
+    var trace = on_one(events, deadline: 100)
+    trace.channels = [
+      Declared { name: "east", from: "n0", to: "n1", buffer: 1 },
+      Declared { name: "west", from: "n1", to: "n0", buffer: 1 },
+    ]
+    expect audited(sign_up("ann"), trace)
+      == ["cycle east>west at 4 @1", "refused_return east at 5 @2 x1", "pending 2"]
+  })
+}
+
+test "a log with a bad end or deadline is turned away, and nothing is saved" {
+  with_server(() => {
+    ann = sign_up("ann")
+    var own_deadline = on_one("a send")
+    own_deadline.channels[0].deadline = 3
+    for trace in [
+      on_one("a send", deadline: 3),
+      own_deadline,
+      on_one("a send", end: 3),
+      on_one("a send @5", end: 4),
+    ] {
+      expect post_log(ann, trace).status() == 400
+    }
+
+    var good = on_one("", deadline: 777, end: 888)
+    good.channels[0].deadline = 555
+    for (field, value) in [("deadline", "777"), ("end", "888"), ("channels[0].deadline", "555")] {
+      for bad in ["-1", "1.5", "1000000000000000"] {
+        reply = ann.post("/logs", json.encode(good).replace(value, bad))
+        expect reply.status() == 400 and reply.text_at("field") == field
+      }
+    }
+
+    expect test_db.rows("select id from log").is_empty()
+  })
+}
+
+test "a deadline needs no events, and may be 0 at the latest time" {
+  with_server(() => {
+    ann = sign_up("ann")
+    expect audited(ann, on_one("", "r1", deadline: 10, end: 30)) == ["pending 0"]
+
+    events = "a send @999999999999999, a return @999999999999999"
+    expect audited(ann, on_one(events, "r2", deadline: 0)) == ["pending 0"]
+  })
+}
+
 // ## From the proved report to the reply
 
 fn paged_findings(client: TestClient, id: Int) -> List<Finding> {
@@ -716,7 +849,9 @@ test "no mix of writes stores more keys than an account's quota" (first: Write, 
 
 fn set_up_designer(name: Str) -> Customer {
   designer = sign_up(name)
-  timed = Trace { ..on_ring("a send @1", "{name} 1", design: name), deadline: 2, end: 9 }
+  events = "a send 0 #p @1, a wait b @2, a return 1 #p @5, a send @6"
+  var timed = Trace { ..on_ring(events, "{name} 1", design: name), deadline: 2, end: 9 }
+  timed.channels[0].deadline = 1
   base = designer.post("/logs", json.encode(timed)).int_at("id")
   id = upload(designer, deadlock, "{name} 2", design: name).int_at("id")
   _ = designer.get("/logs/{id}/comparison?base={base}")

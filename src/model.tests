@@ -78,7 +78,7 @@ pub fn Model.log(
   @trace.events.push(logged)
 }
 
-// The findings, in no particular order, and worded as audit.tests words them.
+// The findings, in no particular order, and worded as `in_brief` words them.
 pub fn Model.findings(self) -> List<Text> {
   var found = @broken.map((name, number) => "imbalance {name} {@at(number)}")
   for what, numbers in @counted { found.push("{what} {@at(numbers[0])} x{numbers.size}") }

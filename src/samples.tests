@@ -1,4 +1,5 @@
-// Builds logs for tests from a short notation.
+// A short notation for the logs and findings in tests.
+import ./audit { Finding }
 import ./trace { Declared, EventKind, Logged, Trace }
 
 // A ring of three channels with one credit each, a to b to c and back to a, and a spur of two
@@ -55,4 +56,11 @@ fn read_event(text: Str) -> Logged {
   }
 
   logged
+}
+
+// Words a finding as "leak a at 3 @9 x2", which gives its event, any time and any count.
+pub fn in_brief(finding: Finding) -> Text {
+  time = finding.time.map(time => " @{time}") else ""
+  count = finding.count.map(n => " x{n}") else ""
+  "{finding.kind} {finding.channels.join(">")} at {finding.event}{time}{count}"
 }
