@@ -3,12 +3,14 @@
 import concurrent.futures
 import csv
 import io
+import random
 
 from service import call, encode, get, running, sign_up, upload
 
 MAX_BYTES = 16 << 20
 MAX_CHANNELS = 5000
 BATCH = 32
+MAX_TIME = 999_999_999_999_999
 
 
 def longest_log(revision):
@@ -28,16 +30,33 @@ def widest_log(revision, ring_size, name_size=100):
     for at, name in enumerate(names):
         wait = {"channel": name, "event": "wait", "on": names[at - at % ring_size + (at + 1) % ring_size]}
         send = {"channel": name, "event": "send", "held": -(2**63)}
-        events += [{"channel": name, "event": "return"}, wait, send, send, wait]
-    design = "wide".ljust(100, '"')
-    return encode({"design": design, "revision": revision.ljust(100, '"'), "channels": channels, "events": events})
+        give_back = {"channel": name, "event": "return"}
+        events += [give_back, wait, send, give_back, send, send, wait]
+    events = [{**event, "time": MAX_TIME - len(events) + at} for at, event in enumerate(events)]
+    log = {"design": "wide".ljust(100, '"'), "revision": revision.ljust(100, '"'), "deadline": 0}
+    return encode({**log, "channels": channels, "events": events})
+
+
+def flit_log(revision, sent, returned):
+    """One channel, whose flits are all sent before any comes back. A name may be None."""
+    events = [
+        {"channel": "a", "event": event, **({"flit": flit} if flit else {})}
+        for event, flits in [("send", sent), ("return", returned)]
+        for flit in flits
+    ]
+    channel = {"name": "a", "from": "x", "to": "y", "buffer": 1_000_000}
+    return encode({"design": "flits", "revision": revision, "channels": [channel], "events": events})
+
+
+def findings_of(log):
+    return [(f["kind"], f["event"], f["count"]) for f in get(f"/logs/{log['id']}/findings")["items"]]
 
 
 def check_longest():
     body, count = longest_log("r0")
     log = upload(body)
     assert log["event_count"] == count
-    found = [(f["kind"], f["event"], f["count"]) for f in get(f"/logs/{log['id']}/findings")["items"]]
+    found = findings_of(log)
     assert found == [("leak", 1, count - 1000), ("refused_send", count - 999, 1000)], found
     assert call("GET", f"/logs/{log['id']}/source") == body
 
@@ -46,20 +65,41 @@ def check_longest():
     assert [log["finding_count"] for log in logs] == [2] * 4
 
 
+def check_flits():
+    """Whatever the order of the returns, none has to search the credits in flight."""
+    names = [f"f{number}" for number in range(1, 100_001)]
+    log = upload(flit_log("newest first", names, [name for name in reversed(names) if name != "f70000"]))
+    assert findings_of(log) == [("leak", 70_000, 1)]
+
+    count = 175_000
+    names = [f"{number:x}" for number in range(count)]
+    shuffled = random.Random(1).sample(names[1:], count - 1)
+    assert findings_of(upload(flit_log("shuffled", names, shuffled))) == [("leak", 1, 1)]
+
+    log = upload(flit_log("one name", ["p"] * count, ["p", None] * (count // 2 - 1)))
+    assert findings_of(log) == [("leak", count - 1, 2)]
+
+    log = upload(flit_log("no match", names, ["x"] * count))
+    assert findings_of(log) == [("leak", 1, count), ("refused_return", count + 1, count)]
+
+    names = [f"{number:x}" for number in range(2 * count)]
+    assert findings_of(upload(flit_log("all out", names, []))) == [("leak", 1, 2 * count)]
+
+
 def check_widest():
     ring = upload(widest_log("r1", ring_size=MAX_CHANNELS))
-    assert ring["finding_count"] == 5 * MAX_CHANNELS + 1
+    assert ring["finding_count"] == 6 * MAX_CHANNELS + 1
     [cycle] = get(f"/logs/{ring['id']}/findings?kind=cycle")["items"]
     assert len(cycle["channels"]) == MAX_CHANNELS
 
     loops = upload(widest_log("r2", ring_size=1))
-    assert loops["finding_count"] == 6 * MAX_CHANNELS
+    assert loops["finding_count"] == 7 * MAX_CHANNELS
     changes = get(f"/logs/{loops['id']}/comparison")["findings"]
     sizes = {group: len(findings) for group, findings in changes.items()}
-    assert sizes == {"new": MAX_CHANNELS, "gone": 1, "remaining": 5 * MAX_CHANNELS}, sizes
+    assert sizes == {"new": MAX_CHANNELS, "gone": 1, "remaining": 6 * MAX_CHANNELS}, sizes
 
     sheet = call("GET", f"/logs/{loops['id']}/findings.csv").decode("utf-8-sig")
-    assert len(list(csv.reader(io.StringIO(sheet)))) == 1 + 6 * MAX_CHANNELS
+    assert len(list(csv.reader(io.StringIO(sheet)))) == 1 + 7 * MAX_CHANNELS
     call("DELETE", f"/logs/{loops['id']}", status=204)
 
 
@@ -68,7 +108,7 @@ def check_batch():
     bodies = [widest_log(f"run {at}", ring_size=1, name_size=4) for at in range(BATCH)]
     with concurrent.futures.ThreadPoolExecutor(BATCH) as pool:
         logs = list(pool.map(upload, bodies))
-    assert [log["finding_count"] for log in logs] == [6 * MAX_CHANNELS] * BATCH
+    assert [log["finding_count"] for log in logs] == [7 * MAX_CHANNELS] * BATCH
 
 
 def check_malformed():
@@ -80,6 +120,7 @@ def check_malformed():
 with running():
     sign_up("ann")
     check_longest()
+    check_flits()
     check_widest()
     check_batch()
     check_malformed()
