@@ -220,9 +220,8 @@ fn imbalance(name: Str, outcome: Outcome) -> Finding? {
 }
 
 fn leak(name: Str, outcome: Outcome, end: Time?) -> Finding? {
-  leaked = outcome.channel.leaked(end)
-  oldest = try leaked.first()
-  count = leaked.size
+  oldest = try outcome.channel.oldest_leaked(end)
+  count = outcome.channel.in_flight.size - outcome.channel.pending(end)
   detail = "{count} of {outcome.channel.buffer.with_noun("credit", "credits")} never came back."
   Finding { kind: :leak, channels: [name], event: oldest.send, count, detail }
 }

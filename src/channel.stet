@@ -88,18 +88,23 @@ pub fn Channel.apply(edit self, action: Action, event: EventNumber, time: Time? 
   true
 }
 
-// The credits that count as lost if the run stops at `end`, oldest first.
-pub fn Channel.leaked(self, end: Time?) -> List<Credit> {
-  claim result == @in_flight.items().filter(credit => not is_on_its_way(credit, @deadline, end))
-
-  @in_flight.list().filter(credit => not (@time_left(credit, end) is some(left) and left >= 0))
-}
-
-// How many credits are still on their way if the run stops at `end`.
+// How many credits are still on their way if the run stops at `end`. The rest have leaked.
 pub fn Channel.pending(self, end: Time?) -> Size {
   claim result == @in_flight.items().count(credit => is_on_its_way(credit, @deadline, end))
 
-  @in_flight.size - @leaked(end).size
+  if @deadline is none { return 0 }
+  @in_flight.count(credit => @is_pending(credit, end))
+}
+
+pub fn Channel.oldest_leaked(self, end: Time?) -> Credit? {
+  claim result
+    == @in_flight.items().filter(credit => not is_on_its_way(credit, @deadline, end)).first()
+
+  @in_flight.oldest_where(credit => not @is_pending(credit, end))
+}
+
+fn Channel.is_pending(self, credit: Credit, end: Time?) -> Bool {
+  @time_left(credit, end) is some(left) and left >= 0
 }
 
 // This is below zero once the credit is past its deadline, and none if it has no deadline.

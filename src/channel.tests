@@ -1,5 +1,8 @@
+// The sends whose credits are in flight, oldest first.
 fn sends_of(channel: Channel) -> List<Int> {
-  channel.in_flight.list().map(credit => Int(credit.send))
+  var left = channel.in_flight, sends = List<Int>()
+  while left.give_back(none) is some(credit) { sends.push(credit.send) }
+  sends
 }
 
 test "a sender can't spend more credits than the buffer has" {

@@ -27,11 +27,16 @@ pub fn InFlight.new() -> InFlight {
   InFlight { size: 0, slots: [], oldest: 0, by_flit: Map() }
 }
 
-// Oldest first.
-pub fn InFlight.list(self) -> List<Credit> {
-  claim result == @items()
+pub fn InFlight.count(self, test: fn(Credit) -> Bool) -> Size {
+  claim result == @items().count(test)
 
-  @slots.filter_map(slot => slot)
+  @slots.count(slot => slot is some(credit) and test(credit))
+}
+
+pub fn InFlight.oldest_where(self, test: fn(Credit) -> Bool) -> Credit? {
+  claim result == @items().filter(test).first()
+
+  try @slots.first_where(slot => slot is some(credit) and test(credit))
 }
 
 pub fn InFlight.add(edit self, take credit: Credit) {

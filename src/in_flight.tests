@@ -1,6 +1,8 @@
 type Label = p | q | r
 type Step = send(Label?) | give_back(Label?)
 
+fn credits_of(in_flight: InFlight) -> List<Credit> { in_flight.slots.filter_map(slot => slot) }
+
 fn flit_of(label: Label?) -> Text? { label.map(each => "{each}") }
 
 test "credits come back as they would from a plain list" (steps: List<Step>) {
@@ -18,7 +20,10 @@ test "credits come back as they would from a plain list" (steps: List<Step>) {
       }
     }
 
-    expect in_flight.list() == plain and in_flight.size == plain.size
+    expect credits_of(in_flight) == plain and in_flight.size == plain.size
+    expect in_flight.count(each => each.flit == "p") == plain.count(each => each.flit == "p")
+    expect in_flight.oldest_where(each => each.flit == "p")
+      == plain.filter(each => each.flit == "p").first()
   }
 }
 
