@@ -78,6 +78,11 @@ pub fn audit(trace: Trace) -> Report {
 
   claim if succeeds { are_totals_of(result.credits, trace) }
 
+  // Healthy traffic isn't blamed.
+  claim if succeeds {
+    every finding in result.findings { is_fair(finding, trace) }
+  }
+
   // No credit in flight goes uncounted, or is counted twice.
   claim if succeeds {
     leaked_in(result.findings) + result.credits.pending == result.credits.in_flight
@@ -93,12 +98,23 @@ pub fn audit(trace: Trace) -> Report {
   on_cycles = cycle_findings(channels)
   proof cycles_agree(channels, trace)
 
-  var findings = (on_hops + on_cycles).map(finding => Finding {
-    ..finding,
-    time: trace.events[finding.event - 1].time,
-  })
+  spec leaked = leaked_in(on_hops)
+  prove leaked_in(on_cycles) == 0
+  untimed = on_hops + on_cycles
+  prove leaked_in(untimed) == leaked
+  prove every finding in untimed {
+    finding.event <= trace.events.size and is_fair(finding, trace)
+  } by {
+    names_its_event(finding, trace)
+  }
+
+  var findings =
+    untimed.map(finding => Finding { ..finding, time: trace.events[finding.event - 1].time })
 
   prove findings.all_distinct(finding => (finding.kind, finding.channels))
+
+  prove leaked_in(findings) == leaked
+  proof leaked_or_pending(channels.values(), end_of(trace))
 
   findings.sort_by(finding => finding.event)
   proof totals_agree(channels, trace)
@@ -220,6 +236,12 @@ fn imbalance(name: Str, outcome: Outcome) -> Finding? {
 }
 
 fn leak(name: Str, outcome: Outcome, end: Time?) -> Finding? {
+  spec missing = lost(outcome.channel.in_flight.items(), outcome.channel.deadline, end)
+  claim (result is not none) == (missing.size > 0)
+  claim if result is some(finding) {
+    finding.kind == :leak and finding.channels == [name] and is_leak_of(finding, missing)
+  }
+
   oldest = try outcome.channel.oldest_leaked(end)
   count = outcome.channel.in_flight.size - outcome.channel.pending(end)
   detail = "{count} of {outcome.channel.buffer.with_noun("credit", "credits")} never came back."

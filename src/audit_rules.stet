@@ -125,6 +125,30 @@ spec fn are_totals_of(credits: Credits, trace: Trace) -> Bool {
     and credits.held + credits.in_flight == credits.total
 }
 
+// Going by the log's own lines, a leak names a send that has had all of its time to come back, and
+// a `late` names a return on a channel that has a deadline.
+spec fn is_fair(finding: Finding, trace: Trace) -> Bool {
+  if finding.kind is not :leak | :late { return true }
+  trace.events.get(finding.event - 1) is some(logged) and any declared in trace.channels {
+    finding.channels == [declared.name]
+      and logged.channel == declared.name
+      and if finding.kind == :late {
+        logged.event == :return_credit and deadline_of(declared, trace) is not none
+      } else {
+        logged.event == :send
+          and if deadline_of(declared, trace) is some(deadline) {
+            logged.time is some(sent) and end_of(trace) is some(end) and end - sent > deadline
+          }
+      }
+  }
+}
+
+proof fn names_its_event(finding: Finding, trace: Trace) {
+  require is_well_formed(trace), is_true_of(finding, trace)
+  claim finding.event <= trace.events.size
+  claim is_fair(finding, trace)
+}
+
 // ## What makes a cycle real, in the log's own terms
 
 // The finding's event is the latest of the cycle's waits.
@@ -232,4 +256,10 @@ proof fn totals_agree(channels: Channels, trace: Trace) {
   prove every at, declared in trace.channels {
     identical(channels.values()[at], channels[declared.name])
   }
+}
+
+proof fn leaked_or_pending(channels: [Channel], end: Time?) {
+  claim channels.sum(channel => leaked_on(channel, end))
+      + channels.sum(channel => pending_on(channel, end))
+    == channels.sum(channel => channel.in_flight.size)
 }

@@ -36,7 +36,17 @@ pub fn InFlight.count(self, test: fn(Credit) -> Bool) -> Size {
 pub fn InFlight.oldest_where(self, test: fn(Credit) -> Bool) -> Credit? {
   claim result == @items().filter(test).first()
 
-  try @slots.first_where(slot => slot is some(credit) and test(credit))
+  for at, slot in @slots {
+    invariant credits_in(@slots[..at]).filter(test).size == 0
+
+    if slot is some(credit) and test(credit) {
+      prove @slots == @slots[..at] + [slot] + @slots[at + 1..]
+      prove @items() == credits_in(@slots[..at]) + [credit] + credits_in(@slots[at + 1..])
+      return credit
+    }
+  }
+
+  none
 }
 
 pub fn InFlight.add(edit self, take credit: Credit) {
@@ -57,16 +67,32 @@ pub fn InFlight.give_back(edit self, flit: Text?) -> Credit? {
   claim if result is none { identical(self, old self) }
 
   at = try @find(flit)
+  proof emptying(@slots, at, flit)
   credit = @slots[at].take() else panic("only a full slot is found")
 
   // Whichever way it was found, it's the oldest of its name.
   if credit.flit is some(name) { @by_flit[name].pop_front() }
-  while @oldest < @slots.size and @slots[@oldest] is none { @oldest += 1 }
+  @oldest = first_full(@slots, from: @oldest)
   @size -= 1
   credit
 }
 
+fn first_full(slots: [Credit?], from: Size) -> Size {
+  require from <= slots.size
+  claim from <= result <= slots.size and every at in from..result { slots[at] is none }
+  claim result == slots.size or slots[result] is not none
+
+  var at = from
+  while at < slots.size and slots[at] is none { at += 1 }
+  at
+}
+
 fn InFlight.find(self, flit: Text?) -> Size? {
+  claim if result is some(at) { is_first_match(@slots, at, flit) }
+  claim if result is none {
+    every credit in @items() { not matches(credit, flit) }
+  }
+
   name = flit else return if @oldest < @slots.size { @oldest } else { none }
   (try @by_flit.get(name)).first()
 }
@@ -96,4 +122,29 @@ spec fn lists_only(queue: [Size], name: Text, slots: [Credit?]) -> Bool {
       and slots[at]?.flit == name
       and every earlier in 0..place { queue[earlier] < at }
   }
+}
+
+spec fn is_first_match(slots: [Credit?], at: Int, flit: Text?) -> Bool {
+  0 <= at < slots.size
+    and slots[at] is some(found)
+    and matches(found, flit)
+    and every earlier in 0..at {
+      if slots[earlier] is some(credit) { not matches(credit, flit) }
+    }
+}
+
+// Emptying the first slot that matches takes the oldest match out of the list.
+proof fn emptying(slots: [Credit?], at: Int, flit: Text?) {
+  require is_first_match(slots, at, flit)
+  claim oldest_match(credits_in(slots), flit) == slots[at]
+  claim without_oldest_match(credits_in(slots), flit)
+    == credits_in(slots[..at] + [none] + slots[at + 1..])
+
+  (before, after) = (credits_in(slots[..at]), credits_in(slots[at + 1..]))
+  found = slots[at] else return
+  prove slots == slots[..at] + [slots[at]] + slots[at + 1..]
+  prove credits_in(slots) == before + [found] + after
+  prove credits_in(slots[..at] + [none] + slots[at + 1..]) == before + after
+  prove every credit in before { not matches(credit, flit) }
+  prove credits_in(slots).find_where(credit => matches(credit, flit)) == before.size
 }

@@ -77,6 +77,14 @@ spec fn net_sends(events: [Event]) -> Int { events.sum(event => credits_spent(ev
 
 // The credits that are in flight after the events, oldest first.
 pub spec fn unreturned(buffer: Int, events: [Event]) -> [Credit] {
+  claim every credit in result {
+    any event in events {
+      event.number == credit.send
+        and event.time == credit.time
+        and event.action == :send(credit.flit)
+    }
+  }
+
   last = events.last() else return []
   before = unreturned(buffer, events[..events.size - 1])
   if is_refused(last.action, buffer, before) { return before }
@@ -91,6 +99,10 @@ pub spec fn in_flight_after(buffer: Int, events: [Event]) -> Int { unreturned(bu
 
 // A wait needs a flit, and lasts until the channel's next wait, or its next return that's applied.
 pub spec fn wait_after(buffer: Int, events: [Event]) -> Wait? {
+  claim if result is some(wait) {
+    any event in events { event.number == wait.since }
+  }
+
   last = events.last() else return none
   earlier = events[..events.size - 1]
   if is_refused(last.action, buffer, unreturned(buffer, earlier)) {
@@ -117,6 +129,8 @@ spec fn still_stands(wait: Wait, buffer: Int, events: [Event]) -> Bool {
 }
 
 pub spec fn refused_among(buffer: Int, events: [Event]) -> [Event] {
+  claim every event in result { events.has(event) }
+
   last = events.last() else return []
   earlier = events[..events.size - 1]
   refused = refused_among(buffer, earlier)
@@ -128,6 +142,11 @@ pub spec fn refused_among(buffer: Int, events: [Event]) -> [Event] {
 }
 
 pub spec fn late_returns(buffer: Int, events: [Event], deadline: Time?) -> [EventNumber] {
+  claim deadline is not none or result.size == 0
+  claim every number in result {
+    any event in events { event.number == number and event.action is :return_credit(_) }
+  }
+
   last = events.last() else return []
   earlier = events[..events.size - 1]
   late = late_returns(buffer, earlier, deadline)

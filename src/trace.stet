@@ -210,6 +210,12 @@ spec fn action_of(logged: Logged) -> Action {
 // A channel's own events, each once and in order, with its place in the log and its counter.
 pub spec fn events_on(name: Str, log: [Logged]) -> [Event] {
   require log.size <= Int.max_value()
+  claim every event in result {
+    event.number <= log.size
+      and log[event.number - 1].channel == name
+      and log[event.number - 1].time == event.time
+      and action_of(log[event.number - 1]) == event.action
+  }
 
   last = log.last() else return []
   earlier = events_on(name, log[..log.size - 1])
