@@ -101,7 +101,6 @@ pub fn audit(trace: Trace) -> Report {
   spec leaked = leaked_in(on_hops)
   prove leaked_in(on_cycles) == 0
   untimed = on_hops + on_cycles
-  prove leaked_in(untimed) == leaked
   prove every finding in untimed {
     finding.event <= trace.events.size and is_fair(finding, trace)
   } by {

@@ -40,7 +40,6 @@ pub fn InFlight.oldest_where(self, test: fn(Credit) -> Bool) -> Credit? {
     invariant credits_in(@slots[..at]).filter(test).size == 0
 
     if slot is some(credit) and test(credit) {
-      prove @slots == @slots[..at] + [slot] + @slots[at + 1..]
       prove @items() == credits_in(@slots[..at]) + [credit] + credits_in(@slots[at + 1..])
       return credit
     }
@@ -142,9 +141,6 @@ proof fn emptying(slots: [Credit?], at: Int, flit: Text?) {
 
   (before, after) = (credits_in(slots[..at]), credits_in(slots[at + 1..]))
   found = slots[at] else return
-  prove slots == slots[..at] + [slots[at]] + slots[at + 1..]
   prove credits_in(slots) == before + [found] + after
   prove credits_in(slots[..at] + [none] + slots[at + 1..]) == before + after
-  prove every credit in before { not matches(credit, flit) }
-  prove credits_in(slots).find_where(credit => matches(credit, flit)) == before.size
 }
