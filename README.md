@@ -1,7 +1,7 @@
 # Credit Flow Path Auditor
 
 An HTTP service for interconnect designers. Upload a log of credit events, and it replays each hop
-and flags credits that are never returned, counters that don't add up, and cyclic waits. Engineers
+and flags credits that are lost or late, counters that don't add up, and cyclic waits. Engineers
 review the flagged logs, compare one revision's findings with the next's, and export them as CSV.
 
 ## Running it
@@ -49,24 +49,63 @@ credits. Events are replayed in the order given, and are numbered from 1.
 | `event` | Meaning |
 |-|-|
 | `send` | The sender spends one credit, and a flit enters the buffer |
-| `return` | The oldest flit leaves the buffer, and its credit goes back |
+| `return` | A flit leaves the buffer, and its credit goes back |
 | `wait` | The oldest flit needs a credit of the channel named by `on`, which starts where this one ends |
 
 Any event may have `held`, which is the sender's own credit counter just after it.
 
+A send or a return may have a `flit`, which is a name. Names may repeat, and are compared exactly. A
+return that has one gives back the oldest credit in flight on its channel whose send had that name,
+and is refused if there's none. Any other return gives back the channel's oldest.
+
 A log may have 16 MiB and 5,000 channels, a name 100 bytes, and a buffer 1,000,000 credits.
+
+### Times and deadlines
+
+Most runs stop in mid-traffic. A deadline tells a lost credit from one that's still on its way.
+
+    {
+      "design": "pair", "revision": "r3", "deadline": 10, "end": 60,
+      "channels": [{"name": "east", "from": "n0", "to": "n1", "buffer": 4}],
+      "events": [
+        {"channel": "east", "event": "send", "flit": "p", "time": 0},
+        {"channel": "east", "event": "send", "flit": "q", "time": 1},
+        {"channel": "east", "event": "return", "flit": "q", "time": 3},
+        {"channel": "east", "event": "send", "flit": "r", "time": 55}
+      ]
+    }
+
+Here p's credit is a leak, with event 1 and time 0, and r's is pending.
+
+| Field | On | Meaning |
+|-|-|-|
+| `time` | Every event, or none | When it happened, in your own unit. It can't be less than the one before |
+| `end` | The log | When the run stopped. It can't be before the last event's time, which is its default |
+| `deadline` | The log, or a channel | How long a credit may stay in flight. A channel's overrides the log's |
+
+Each is a whole number from 0 to 999,999,999,999,999. A log with an `end` or any deadline needs times.
+
+A credit that's in flight at the end is *pending* if its channel has a deadline, and `end` minus its
+send's time is at most that. Any other is leaked. A log's `credits` has the `total`, and how many
+are `held`, `in_flight` and `pending`, where `in_flight` includes the pending ones.
+
+**Without flit names, a credit that's lost on a busy channel can pass as pending,** since the log
+doesn't say which came back. Each later return is taken for the oldest credit's, so the loss may
+show as a `late`, as a leak that names a later send, or not at all.
 
 ## Findings
 
-Each has a `kind`, its `channels`, an `event` number and a `detail` in words.
+Each has a `kind`, its `channels`, an `event` number and a `detail` in words. If the log has times,
+it also has that event's `time`.
 
 | `kind` | Meaning | `event` | `count` |
 |-|-|-|-|
 | `imbalance` | `held` plus the credits in flight isn't the buffer's size | The channel's first such | |
-| `leak` | Credits are still in flight at the end | The send that spent the oldest | Credits |
+| `leak` | Credits are in flight at the end, and aren't pending | The send that spent the oldest of them | Credits |
+| `late` | A return came more than the deadline after its credit's send. It's still applied | The first | Events |
 | `cycle` | At the end, each channel waits on the next, which has no credit left | The latest of its waits | |
 | `refused_send` | The sender had no credit | The first | Events |
-| `refused_return` | No credit was in flight | The first | Events |
+| `refused_return` | No credit was in flight, or none of the flit that it names | The first | Events |
 | `refused_wait` | The buffer was empty | The first | Events |
 
 ## Routes
@@ -85,8 +124,9 @@ Each has a `kind`, its `channels`, an `event` number and a `detail` in words.
 | `GET`, `POST /logs/:id/reviewers` | Who else may read it, or adds the account with this `name` |
 | `DELETE /logs/:id/reviewers/:name` | Removes a reviewer |
 
-In the CSV, a cycle's channels are joined by ` > `. A name that has such a `>` of its own, or that
-starts with `"`, is written as a JSON string.
+The CSV's columns are `design`, `revision`, `kind`, `channels`, `event`, `count`, `detail` and
+`time`. A cycle's channels are joined by ` > `. A name that has such a `>` of its own, or that starts
+with `"`, is written as a JSON string.
 
 A list has up to 100 `items`. For more, pass its `next` as `?after=`. `GET /healthz` needs no token.
 
@@ -95,17 +135,25 @@ A list has up to 100 `items`. For more, pass its `next` as `?after=`. `GET /heal
 Proved of the audit, for every log, from its parsed JSON to its report:
 
 - The audit takes a log exactly when it has 1 to 5,000 channels with different names, each event is
-  on one of them, and each wait, and nothing else, names a next hop. It always ends, and never
-  panics, though it could still run past a request's limit on time or memory.
+  on one of them, each wait, and nothing else, names a next hop, no wait names a flit, and its times
+  follow the rules above. It always ends, and never panics, though it could still run past a
+  request's limit on time or memory.
 - Each event is replayed on its own channel, once and in order.
-- After every event, a channel's credits in flight plus those held equal its buffer's size.
-- An event is refused exactly when it would take a count below zero, or is a wait with no flit, and
-  it then changes nothing. Each kind of refusal on a channel gets a finding, which names the first
-  and counts them all.
+- After every event, a channel's credits in flight plus those held equal its buffer's size, in
+  whatever order they come back.
+- A return gives back the oldest credit of the flit that it names, or the oldest of all if it names
+  none.
+- An event is refused exactly when it would take a count below zero, returns a flit that isn't in
+  flight, or is a wait on an empty buffer, and it then changes nothing. Each kind of refusal on a
+  channel gets a finding, which names the first and counts them all.
 - A channel gets an imbalance finding just if a logged counter breaks the balance, and it names the
   first event that does.
-- A channel gets a leak finding just if credits are left in flight. It has their number, and names
-  the send that spent the oldest.
+- A credit that's left in flight is pending exactly when it has a deadline and is within it. A
+  channel gets a leak finding just if it has any others. That has their number, and names the send
+  that spent the oldest. The leaks' counts and `pending` add up to `in_flight`.
+- A channel gets a `late` finding just if one of its credits came back after its deadline. It names
+  the first such return, and counts them all.
+- Each finding has the time of its event, or none if the log has no times.
 - A reported cycle is real at the end of the log: each channel's last wait still stands, and is on
   the next, whose credits are all in flight, and the last waits on the first. It names each channel
   once, starts at the least name, and has the latest of its waits as its event.
@@ -120,14 +168,15 @@ Proved of a comparison, for any two lists of findings:
 
 Checked by the database at each commit, and not proved:
 
-- A log's held and in-flight totals add up to its total.
+- A log's held and in-flight totals add up to its total, and no more are pending than are in flight.
 - A log's `finding_count`, which decides `?flagged=`, is the number of its saved findings. That goes
   by a tally, which the program's statements can't name. Someone who edits `finding_tally` or
   truncates `finding` by hand gets around it.
 
 Only tested:
 
-- Parsing the JSON, and the words and numbers in a finding's `detail`.
+- Parsing the JSON, which checks each name and each number's range, and the words and numbers in a
+  finding's `detail`.
 - That the claims mean what the spec does. Audits of random networks are compared with a plain
   model, which shares no logic with the code or its claims.
 - That a report is saved, paged, compared and exported as it was made, and which log is the previous
@@ -135,5 +184,6 @@ Only tested:
 - Accounts, quotas, and who may read or change a log. The routes are also run with and without a
   private log, and an outsider has to get the same replies. The one exception is that a new log's id
   shows how many uploads came before it.
-- The largest logs, alone and in a batch, which test/largest.py sends through the built server.
+- The largest logs, alone and in a batch, and with flits that come back in any order, which
+  test/largest.py sends through the built server.
 - That a request's work doesn't grow with other designers' logs, which test/crowded.py measures.
