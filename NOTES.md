@@ -35,8 +35,8 @@
 ## Other rules
 
 - A malformed log gets 400, and nothing is saved. That covers an unknown field, an undeclared or
-  repeated channel, a wait on a channel that isn't a next hop, a `flit` on a wait, and times that are
-  missing, out of order or past the `end`. A refused event is a finding.
+  repeated channel, a wait on a channel that isn't a next hop, a `flit` on a wait, and times that
+  are missing, out of order or past the `end`. A refused event is a finding.
 - A log's default `end` is the time of its last event, on any channel, even if that was refused.
 - A return that names a flit with no credit in flight on its channel is refused. If a channel has
   such a refusal, the `detail` of its `refused_return` says that no *matching* credit was in flight.
@@ -56,8 +56,9 @@
 - A write that repeats an `idempotency-key` within a day gets the first reply. Past an account's
   quota of keys, a write that has one gets 429, and a write that has none still goes through.
 - Two findings are the same if they have the same kind and channels. So one is `gone` if its channel
-  was renamed or left out, and an imbalance is gone if the later log has no `held` to show it. A leak
-  is gone if the later log's credits are only pending, and a `late` if that log has no deadline.
+  was renamed or left out, and an imbalance is gone if the later log has no `held` to show it. A
+  leak is gone if the later log's credits are only pending, and a `late` if that log has no
+  deadline.
 - The CSV has a `time` as a plain number, so Excel shows one of over 11 digits rounded.
 - The previous revision is the same owner's latest earlier upload of the design that the caller may
   read. If there's none, the reply is 404 `no_earlier_revision`.
@@ -74,4 +75,5 @@ The owner has settled these:
   again after I leave.
 - The quota is for each account, and counts a log's uploaded bytes. Its findings can take about five
   times as much again, and one address may sign up 600 accounts an hour.
-- An export only marks names that look like numbers, so Excel may turn `DEC1` or `MAR12` into a date.
+- An export only marks names that look like numbers, so Excel may turn `DEC1` or `MAR12` into a
+  date.

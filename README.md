@@ -83,7 +83,8 @@ Here p's credit is a leak, with event 1 and time 0, and r's is pending.
 | `end` | The log | When the run stopped. It can't be before the last event's time, which is its default |
 | `deadline` | The log, or a channel | How long a credit may stay in flight. A channel's overrides the log's |
 
-Each is a whole number from 0 to 999,999,999,999,999. A log with an `end` or any deadline needs times.
+Each is a whole number from 0 to 999,999,999,999,999. A log with an `end` or any deadline needs
+times.
 
 A credit that's in flight at the end is *pending* if its channel has a deadline, and `end` minus its
 send's time is at most that. Any other is leaked. A log's `credits` has the `total`, and how many
@@ -125,8 +126,8 @@ it also has that event's `time`.
 | `DELETE /logs/:id/reviewers/:name` | Removes a reviewer |
 
 The CSV's columns are `design`, `revision`, `kind`, `channels`, `event`, `count`, `detail` and
-`time`. A cycle's channels are joined by ` > `. A name that has such a `>` of its own, or that starts
-with `"`, is written as a JSON string.
+`time`. A cycle's channels are joined by ` > `. A name that has such a `>` of its own, or that
+starts with `"`, is written as a JSON string.
 
 A list has up to 100 `items`. For more, pass its `next` as `?after=`. `GET /healthz` needs no token.
 
