@@ -12,9 +12,9 @@
   reported, since one that cleared wasn't a deadlock.
 - **Are engineers and designers the same people?** There's one kind of account, and anyone may sign
   up. A log belongs to whoever uploaded it, who can let other accounts read it.
-- **Does a wait end when a younger flit leaves first?** Yes. Any return that's applied ends it,
-  whichever flit it names. If the oldest flit is still stuck, the log has to say `wait` again, or
-  its cycle isn't reported.
+- **What if a return has more `credits` than are in flight, or than its flit has?** All of it is
+  refused, by rule 3, and it counts as one refused event. No credit comes back, so those that were
+  in flight may show as a leak too, and the channel's wait goes on.
 
 ## Rules that must always hold
 
@@ -31,15 +31,21 @@
 8. A saved log's `finding_count` is the number of its saved findings.
 9. A designer's logs never pass their quota, however many are uploaded at once.
 10. A channel has a `late` finding exactly when one of its credits came back after its deadline.
+11. A credit that came back within its deadline is never counted as late, whatever came back with
+    it.
+12. A return without `credits`, or with 1, is a single return. A log that has only those gets the
+    findings and totals that it got before returns had `credits`.
 
 ## Other rules
 
 - A malformed log gets 400, and nothing is saved. That covers an unknown field, an undeclared or
-  repeated channel, a wait on a channel that isn't a next hop, a `flit` on a wait, and times that
-  are missing, out of order or past the `end`. A refused event is a finding.
+  repeated channel, a wait on a channel that isn't a next hop, a `flit` on a wait, `credits` on a
+  send or a wait, and times that are missing, out of order or past the `end`. A refused event is a
+  finding.
+- A `credits` of `null` gets 400, though a `null` in any other optional field is taken as missing.
 - A log's default `end` is the time of its last event, on any channel, even if that was refused.
-- A return that names a flit with no credit in flight on its channel is refused. If a channel has
-  such a refusal, the `detail` of its `refused_return` says that no *matching* credit was in flight.
+- The `detail` of a `refused_return` speaks of *matching* credits if any return that it counts named
+  a flit. It says that *too few* were in flight, and not that none was, if any had `credits` over 1.
 - A refused return is never late, since no credit came back.
 - A name in a log can't have a control character, a line break or a mark that changes the direction
   of text.
@@ -67,6 +73,8 @@
 
 The owner has settled these:
 
+- Any return that's applied ends a wait, even if a younger flit leaves first. So if the oldest flit
+  is still stuck, the log has to say `wait` again, or its cycle isn't reported.
 - Logs are numbered by one counter, so a gap between my ids shows that others uploaded, but not who
   or what.
 - An account's name can't be an email address, which is any with an `@` after its first character.
