@@ -33,6 +33,14 @@ pub fn InFlight.count(self, test: fn(Credit) -> Bool) -> Size {
   @slots.count(slot => slot is some(credit) and test(credit))
 }
 
+// How many credits a return could give back, if it names this flit or none. It doesn't search.
+pub fn InFlight.returnable(self, flit: Text?) -> Size {
+  claim result == matching(@items(), flit).size
+
+  name = flit else return @size
+  @by_flit.get(name)?.size else 0
+}
+
 pub fn InFlight.oldest_where(self, test: fn(Credit) -> Bool) -> Credit? {
   claim result == @items().filter(test).first()
 
@@ -104,6 +112,10 @@ spec fn credits_in(slots: [Credit?]) -> [Credit] { slots.filter_map(slot => slot
 
 // A return with no name matches any credit.
 pub spec fn matches(credit: Credit, flit: Text?) -> Bool { flit is none or credit.flit == flit }
+
+pub spec fn matching(credits: [Credit], flit: Text?) -> [Credit] {
+  credits.filter(credit => matches(credit, flit))
+}
 
 pub spec fn oldest_match(credits: [Credit], flit: Text?) -> Credit? {
   credits[try credits.find_where(credit => matches(credit, flit))]

@@ -22,6 +22,11 @@ test "credits come back as they would from a plain list" (steps: List<Step>) {
 
     expect credits_of(in_flight) == plain and in_flight.size == plain.size
     expect in_flight.count(each => each.flit == "p") == plain.count(each => each.flit == "p")
+    expect in_flight.returnable(none) == plain.size
+    for label in Label.all {
+      expect in_flight.returnable(label.name) == plain.count(each => each.flit == label.name)
+    }
+
     expect in_flight.oldest_where(each => each.flit == "p")
       == plain.filter(each => each.flit == "p").first()
   }
