@@ -255,14 +255,14 @@ fn late(name: Str, outcome: Outcome) -> Finding? {
 }
 
 table refusal_kind(action: Action) -> Kind {
-  :send(_)          => :refused_send
-  :return_credit(_) => :refused_return
-  :wait_on(_)       => :refused_wait
+  :send(_)             => :refused_send
+  :return_credit(_, _) => :refused_return
+  :wait_on(_)          => :refused_wait
 }
 
 // A return that names a flit can be refused while other credits are in flight.
 fn why_returns_were_refused(outcome: Outcome) -> Text {
-  if outcome.refused.any(event => event.action is :return_credit(some(_))) {
+  if outcome.refused.any(event => event.action is :return_credit(some(_), _)) {
     "No matching credit was in flight to return."
   } else {
     "No credit was in flight to return."

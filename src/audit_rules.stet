@@ -50,7 +50,7 @@ spec fn leaked_in(findings: [Finding]) -> Int {
   findings.sum(finding => if finding.kind == :leak and finding.count is some(n) { n } else { 0 })
 }
 
-// The finding counts these returns, and names the first.
+// The finding counts the late credits, each given by its return, and names the first return.
 spec fn counts_late(finding: Finding, returns: [EventNumber]) -> Bool {
   returns.size > 0
     and finding.event == returns[0]
@@ -99,7 +99,7 @@ spec fn is_due(kind: Kind, declared: Declared, trace: Trace) -> Bool {
 spec fn stands_for(kind: Kind, refused: Action) -> Bool {
   match refused {
     :send(_) => kind == :refused_send
-    :return_credit(_) => kind == :refused_return
+    :return_credit(_, _) => kind == :refused_return
     :wait_on(_) => kind == :refused_wait
   }
 }

@@ -1,7 +1,10 @@
 // One virtual channel's credits, and what each event does to them.
-import ./in_flight { Credit, InFlight, oldest_match, without_oldest_match }
+import ./in_flight { Credit, InFlight, matching, without_oldest_matches }
 
 pub type BufferSize = Int where 1 <= it <= 1_000_000
+
+// How many credits one return gives back.
+pub type CreditCount = Int where 1 <= it <= 1_000_000
 
 // An event's position in its log, counting from 1.
 pub type EventNumber = Int where it >= 1
@@ -12,12 +15,13 @@ pub type Time = Int where 0 <= it <= 999_999_999_999_999
 // A send or a return may name its flit.
 pub type Action =
   | send(Text?)  // The sender spends a credit, and a flit enters the buffer.
-  | return_credit(Text?)  // A flit leaves the buffer, and its credit goes back to the sender.
+  | return_credit(Text?, CreditCount)  // Flits leave the buffer, and their credits go back.
   | wait_on(Text)  // The flit at the head of the buffer needs a credit of that channel to move on.
 
 pub data Wait { on: Text, since: EventNumber }
 
-// `deadline` is how long a credit may stay in flight, and `late` has the returns that took longer.
+// `deadline` is how long a credit may stay in flight. For each that took longer, `late` has the
+// return that brought it back.
 pub type Channel {
   pub readonly buffer: BufferSize,
   pub readonly deadline: Time?,
@@ -42,7 +46,7 @@ pub fn Channel.apply(edit self, action: Action, event: EventNumber, time: Time? 
   spec before = (old @in_flight).items()
   claim result == match action {
     :send(_) => old @held > 0
-    :return_credit(flit) => oldest_match(before, flit) is not none
+    :return_credit(flit, count) => matching(before, flit).size >= count
     :wait_on(_) => before.size > 0
   }
 
@@ -51,7 +55,7 @@ pub fn Channel.apply(edit self, action: Action, event: EventNumber, time: Time? 
   claim if result {
     match action {
       :send(_) => @held == old @held - 1 and @wait == old @wait
-      :return_credit(_) => @held == old @held + 1 and @wait is none
+      :return_credit(_, count) => @held == old @held + count and @wait is none
       :wait_on(on) => @held == old @held and @wait == Wait { on, since: event }
     }
   }
@@ -59,13 +63,13 @@ pub fn Channel.apply(edit self, action: Action, event: EventNumber, time: Time? 
   claim if result {
     match action {
       :send(flit) => @in_flight.items() == before + [Credit { send: event, time, flit }]
-      :return_credit(flit) => @in_flight.items() == without_oldest_match(before, flit)
+      :return_credit(flit, count) =>
+        @in_flight.items() == without_oldest_matches(before, flit, count)
       :wait_on(_) => @in_flight.items() == before
     }
   }
 
-  claim @late
-    == if comes_late(action, time, before, @deadline) { old @late + [event] } else { old @late }
+  claim @late == old @late + brought_late(action, time, before, @deadline).map(_ => event)
 
   match action {
     :send(flit) => {
@@ -73,11 +77,14 @@ pub fn Channel.apply(edit self, action: Action, event: EventNumber, time: Time? 
       @held -= 1
       @in_flight.add(Credit { send: event, time, flit })
     }
-    :return_credit(flit) => {
-      credit = @in_flight.give_back(flit) else return false
-      @held += 1
+    :return_credit(flit, count) => {
+      if @in_flight.returnable(flit) < count { return false }
       @wait = none  // The buffer is moving again.
-      if @time_left(credit, time) is some(left) and left < 0 { @late.push(event) }
+      for _ in 0..count {
+        credit = @in_flight.give_back(flit) else panic("enough credits are in flight")
+        @held += 1
+        if @time_left(credit, time) is some(left) and left < 0 { @late.push(event) }
+      }
     }
     :wait_on(on) => {
       if @in_flight.size == 0 { return false }
@@ -121,11 +128,21 @@ pub spec fn is_on_its_way(credit: Credit, deadline: Time?, end: Time?) -> Bool {
     and stopped <= sent + allowed
 }
 
-// The action gives back one of these credits, more than the deadline after its send.
-pub spec fn comes_late(action: Action, time: Time?, credits: [Credit], deadline: Time?) -> Bool {
-  action is :return_credit(flit)
-    and oldest_match(credits, flit)?.time is some(sent)
-    and time is some(returned)
+spec fn is_overdue(credit: Credit, deadline: Time?, now: Time?) -> Bool {
+  credit.time is some(sent)
+    and now is some(returned)
     and deadline is some(allowed)
     and returned - sent > allowed
+}
+
+// Those of these credits that the action gives back more than the deadline after their own sends.
+pub spec fn brought_late(
+  action: Action,
+  time: Time?,
+  credits: [Credit],
+  deadline: Time?,
+) -> [Credit] {
+  :return_credit(flit, count) = action else return []
+  if matching(credits, flit).size < count { return [] }
+  matching(credits, flit)[..count].filter(credit => is_overdue(credit, deadline, time))
 }

@@ -126,6 +126,11 @@ pub spec fn without_oldest_match(credits: [Credit], flit: Text?) -> [Credit] {
   credits[..at] + credits[at + 1..]
 }
 
+pub spec fn without_oldest_matches(credits: [Credit], flit: Text?, count: Int) -> [Credit] {
+  if count <= 0 { return credits }
+  without_oldest_match(without_oldest_matches(credits, flit, count - 1), flit)
+}
+
 // The queue is in order, and each of its slots has a flit of this name.
 spec fn lists_only(queue: [Size], name: Text, slots: [Credit?]) -> Bool {
   every place, at in queue {

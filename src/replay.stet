@@ -1,7 +1,7 @@
 // Replays one hop of a path. A channel's counts depend only on its own events, so each hop is
 // replayed by itself.
-import ./channel { Action, BufferSize, Channel, EventNumber, Time, Wait, comes_late }
-import ./in_flight { Credit, matches, without_oldest_match }
+import ./channel { Action, BufferSize, Channel, EventNumber, Time, Wait, brought_late }
+import ./in_flight { Credit, matching, without_oldest_matches }
 
 // `logged_held` is the sender's own counter just after the event, if the log has it.
 pub data Event { number: EventNumber, action: Action, logged_held: Int? = none, time: Time? = none }
@@ -60,7 +60,7 @@ pub fn replay(buffer: BufferSize, events: [Event], deadline: Time? = none) -> Ou
 spec fn is_refused(action: Action, buffer: Int, credits: [Credit]) -> Bool {
   match action {
     :send(_) => buffer - credits.size - 1 < 0
-    :return_credit(flit) => not any credit in credits { matches(credit, flit) }
+    :return_credit(flit, count) => matching(credits, flit).size - count < 0
     :wait_on(_) => credits.size == 0
   }
 }
@@ -68,7 +68,7 @@ spec fn is_refused(action: Action, buffer: Int, credits: [Credit]) -> Bool {
 spec fn credits_spent(action: Action) -> Int {
   match action {
     :send(_) => 1
-    :return_credit(_) => -1
+    :return_credit(_, count) => -count
     :wait_on(_) => 0
   }
 }
@@ -90,7 +90,7 @@ pub spec fn unreturned(buffer: Int, events: [Event]) -> [Credit] {
   if is_refused(last.action, buffer, before) { return before }
   match last.action {
     :send(flit) => before + [Credit { send: last.number, time: last.time, flit }]
-    :return_credit(flit) => without_oldest_match(before, flit)
+    :return_credit(flit, count) => without_oldest_matches(before, flit, count)
     :wait_on(_) => before
   }
 }
@@ -111,7 +111,7 @@ pub spec fn wait_after(buffer: Int, events: [Event]) -> Wait? {
 
   match last.action {
     :send(_) => wait_after(buffer, earlier)
-    :return_credit(_) => none
+    :return_credit(_, _) => none
     :wait_on(on) => Wait { on, since: last.number }
   }
 }
@@ -141,20 +141,19 @@ pub spec fn refused_among(buffer: Int, events: [Event]) -> [Event] {
   }
 }
 
+// A return is listed once for each late credit that it brought.
 pub spec fn late_returns(buffer: Int, events: [Event], deadline: Time?) -> [EventNumber] {
   claim deadline is not none or result.size == 0
   claim every number in result {
-    any event in events { event.number == number and event.action is :return_credit(_) }
+    any event in events {
+      event.number == number and event.action is :return_credit(_, _)
+    }
   }
 
   last = events.last() else return []
   earlier = events[..events.size - 1]
-  late = late_returns(buffer, earlier, deadline)
-  if comes_late(last.action, last.time, unreturned(buffer, earlier), deadline) {
-    late + [last.number]
-  } else {
-    late
-  }
+  late = brought_late(last.action, last.time, unreturned(buffer, earlier), deadline)
+  late_returns(buffer, earlier, deadline) + late.map(_ => last.number)
 }
 
 // Whether the sender's counter and the credits in flight add up to the buffer after each event.

@@ -127,7 +127,7 @@ fn Logged.action(self, number: EventNumber, own: Declared, hops: Map<Text, Hop>)
 
   match @event {
     :send => :send(@flit)
-    :return_credit => :return_credit(@flit)
+    :return_credit => :return_credit(@flit, 1)
     :wait => {
       if @flit is not none {
         fail error.bad_request("event {number} is a wait, but has a \"flit\"")
@@ -201,7 +201,7 @@ spec fn fits(logged: Logged, channels: [Declared]) -> Bool {
 spec fn action_of(logged: Logged) -> Action {
   match logged.event {
     :send => :send(logged.flit)
-    :return_credit => :return_credit(logged.flit)
+    :return_credit => :return_credit(logged.flit, 1)
     :wait => :wait_on(logged.on else "")
   }
 }

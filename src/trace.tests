@@ -15,7 +15,7 @@ test "each hop gets its own events, numbered by their place in the log" {
   expect hops["a"].events == [
     Event { number: 1, action: :send(none), logged_held: 0 },
     Event { number: 3, action: :wait_on("b") },
-    Event { number: 4, action: :return_credit(none) },
+    Event { number: 4, action: :return_credit(none, 1) },
   ]
   expect hops["b"].events == [Event { number: 2, action: :send(none) }]
   expect hops["c"].events.is_empty()
