@@ -171,6 +171,27 @@ test "an audit of any network agrees with the plain model" (seed: u64) {
   expect audit(model.trace).credits.pending == model.pending()
 }
 
+test "a return of one credit is the same whether or not it says so" (seed: u64) {
+  var unsaid = random_log(seed).trace
+  for edit logged in unsaid.events { logged.credits = none }
+
+  var said = copy unsaid
+  for edit logged in said.events {
+    if logged.event == :return_credit { logged.credits = some(some(1)) }
+  }
+
+  expect audit(said) == audit(unsaid)
+}
+
+test "some random logs have a return of several credits that's late, or is refused" {
+  kind = each(Kind.late, Kind.refused_return)
+  expect List.filled_by(200, seed => random_log(u64(seed)).trace).any(trace => {
+    audit(trace).findings.any(finding => {
+      finding.kind == kind and trace.events[finding.event - 1].credits is some(some(2..=4))
+    })
+  })
+}
+
 test "some random logs have both leaked and pending credits" {
   reports = List.filled_by(50, seed => audit(random_log(u64(seed)).trace))
   expect reports.any(report => 0 < report.credits.pending < report.credits.in_flight)

@@ -849,7 +849,7 @@ test "no mix of writes stores more keys than an account's quota" (first: Write, 
 
 fn set_up_designer(name: Str) -> Customer {
   designer = sign_up(name)
-  events = "a send 0 #p @1, a wait b @2, a return 1 #p @5, a send @6"
+  events = "a send 0 #p @1, a wait b @2, a return 1 #p *1 @5, a send @6"
   var timed = Trace { ..on_ring(events, "{name} 1", design: name), deadline: 2, end: 9 }
   timed.channels[0].deadline = 1
   base = designer.post("/logs", json.encode(timed)).int_at("id")

@@ -1,7 +1,7 @@
 // A plain model of an audit, which takes the whole log in order and searches plain lists. It writes
 // the log as it goes, so that a logged counter can be right, or out by a chosen amount.
 import random
-import ./channel { Time }
+import ./channel { CreditCount, Time }
 import ./trace { Declared, EventKind, Logged, Name, Trace }
 
 // `sends` has the numbers of those whose credits are still out.
@@ -12,7 +12,7 @@ fn Tally.in_flight(self) -> Int { @sends.size }
 pub type Model {
   pub readonly trace: Trace,
   tallies: Map<Text, Tally>,
-  counted: Map<Text, List<Int>> = Map(),  // The events that were refused or late.
+  counted: Map<Text, List<Int>> = Map(),  // Each refused event, or late credit's return.
   broken: Map<Text, Int> = Map(),
 }
 
@@ -35,13 +35,15 @@ pub fn Model.log(
   counter_error: Int?,
   time: Time? = none,
   flit: Name? = none,
+  credits: CreditCount? = none,
 ) {
   number = @trace.events.size + 1
   edit tally = @tallies[name]
-  answered = tally.sends.filter(send => flit is none or @trace.events[send - 1].flit == flit).min()
+  named = tally.sends.filter(send => flit is none or @trace.events[send - 1].flit == flit).sorted()
+  wanted = credits else 1
   is_refused = match event {
     :send => tally.in_flight() == tally.buffer
-    :return_credit => answered is none
+    :return_credit => named.size < wanted
     :wait => tally.in_flight() == 0
   }
 
@@ -52,11 +54,14 @@ pub fn Model.log(
     match event {
       :send => tally.sends.push(number)
       :return_credit => {
-        tally.sends.retain(send => send != answered)
+        answered = named[..wanted]
+        tally.sends.retain(send => not answered.has(send))
         tally.on = ""
-        if tally.deadline is some(deadline) and answered is some(send) and time is some(now) {
-          if @trace.events[send - 1].time is some(sent) and now > sent + deadline {
-            @counted.get_or_insert("late {name}", []).push(number)
+        if tally.deadline is some(deadline) and time is some(now) {
+          for send in answered {
+            if @trace.events[send - 1].time is some(sent) and now > sent + deadline {
+              @counted.get_or_insert("late {name}", []).push(number)
+            }
           }
         }
       }
@@ -69,6 +74,7 @@ pub fn Model.log(
 
   var logged = Logged { channel: name, event, time, flit }
   if event == :wait { logged.on = next }
+  if credits is not none { logged.credits = some(credits) }
   if counter_error is some(error) {
     held = tally.buffer - tally.in_flight() + error
     logged.held = held
@@ -128,11 +134,11 @@ fn Model.cycle_through(self, start: Str) -> List<Text>? {
 }
 
 // Up to 16 channels between up to 4 nodes, so they branch, merge and loop. In some logs the buffers
-// mostly drain, and in others they fill up and deadlock. Two in three have times,
-// and as many name some of their flits.
+// mostly drain, and in others they fill up and deadlock. Two in three have times, as many name some
+// of their flits, and half give back up to four credits at once.
 pub fn random_log(seed: u64) -> Model {
   var rng = random.new(seed)
-  (is_timed, has_flits) = (rng.below(3) > 0, rng.below(3) > 0)
+  (is_timed, has_flits, has_credits) = (rng.below(3) > 0, rng.below(3) > 0, rng.below(2) > 0)
   nodes = 1 + rng.below(4)
   var channels = List<Declared>()
   for at in 0..1 + rng.below(16) {
@@ -170,8 +176,12 @@ pub fn random_log(seed: u64) -> Model {
     var flit: Name? = none
     if has_flits and event != :wait and rng.below(4) > 0 { flit = "f{rng.below(3)}" }
 
+    var credits: CreditCount? = none
+    if has_credits and event == :return_credit and rng.below(4) > 0 { credits = 1 + rng.below(4) }
+
     now += rng.below(3)
-    model.log(own.name, event, next, counter_error, if is_timed { now } else { none }, flit)
+    time: Time? = if is_timed { now } else { none }
+    model.log(own.name, event, next, counter_error, time, flit, credits)
   }
 
   if is_timed and rng.below(2) == 0 { model.trace.end = now + rng.below(20) }

@@ -28,7 +28,7 @@ pub fn deadlock_of(names: [Text]) -> Trace {
 }
 
 // Reads events such as "a send, a wait b, a return 1", where a number is the logged `held`. A word
-// such as "@5" is the event's time, and "#p" is its flit.
+// such as "@5" is the event's time, "#p" is its flit, and "*2" is its `credits`.
 pub fn on_ring(events: Str, revision: Str = "r1", design: Str = "ring") -> Trace {
   logged = events.split(',').filter(event => not event.is_blank()).map(event => read_event(event))
   Trace { design, revision, channels: ring(), events: logged }
@@ -50,6 +50,8 @@ fn read_event(text: Str) -> Logged {
       logged.time = time.to_int() else panic("that's no time")
     } else if word.strip_prefix("#") is some(flit) {
       logged.flit = flit
+    } else if word.strip_prefix("*") is some(credits) {
+      logged.credits = some(some(credits.to_int() else panic("that's no count")))
     } else {
       logged.on = word
     }

@@ -1,7 +1,7 @@
 // The log that a designer uploads, and how its events are sorted into hops.
 import error
 import json { Json }
-import ./channel { Action, BufferSize, EventNumber, Time }
+import ./channel { Action, BufferSize, CreditCount, EventNumber, Time }
 import ./replay { Event }
 
 // This bounds a log's findings too, so that they can be compared and exported in one reply.
@@ -31,6 +31,7 @@ pub data Logged is Json {
   held: Int? = none,
   time: Time? = none,
   flit: Name? = none,
+  credits: CreditCount?? = none,  // A null is some(none), so that it can be turned away.
 }
 
 pub data Trace is Json {
@@ -125,9 +126,17 @@ fn Logged.action(self, number: EventNumber, own: Declared, hops: Map<Text, Hop>)
     fail error.bad_request("event {number} has an \"on\", but isn't a wait")
   }
 
+  if @event is not :return_credit and @credits is not none {
+    fail error.bad_request("event {number} has \"credits\", but isn't a return")
+  }
+
   match @event {
     :send => :send(@flit)
-    :return_credit => :return_credit(@flit, 1)
+    :return_credit => match @credits {
+      none => :return_credit(@flit, 1)
+      some(some(count)) => :return_credit(@flit, count)
+      some(none) => fail error.bad_request("event {number} has a null for its \"credits\"")
+    }
     :wait => {
       if @flit is not none {
         fail error.bad_request("event {number} is a wait, but has a \"flit\"")
@@ -185,10 +194,12 @@ spec fn are_in_time_order(log: [Logged]) -> Bool {
 }
 
 // The event is on a declared channel. Only a wait names another, which is a next hop, and it names
-// no flit.
+// no flit. Only a return has `credits`, which is a number.
 spec fn fits(logged: Logged, channels: [Declared]) -> Bool {
   any own in channels {
     own.name == logged.channel
+      and (logged.credits is none
+        or (logged.event is :return_credit and logged.credits is some(some(_))))
       and if logged.event is :wait {
         logged.flit is none
           and any next in channels { logged.on == next.name and next.from == own.to }
@@ -201,7 +212,8 @@ spec fn fits(logged: Logged, channels: [Declared]) -> Bool {
 spec fn action_of(logged: Logged) -> Action {
   match logged.event {
     :send => :send(logged.flit)
-    :return_credit => :return_credit(logged.flit, 1)
+    :return_credit =>
+      :return_credit(logged.flit, if logged.credits is some(some(count)) { count } else { 1 })
     :wait => :wait_on(logged.on else "")
   }
 }

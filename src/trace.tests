@@ -31,6 +31,19 @@ test "an event has to fit the declared channels" {
   expect complaint(on_ring("a wait spur")) == "accepted"
 }
 
+test "only a return has credits, and it has one unless it says" {
+  expect on_ring("a return, a return *1, a return #p *3")
+      .hops()["a"].events
+      .map(each => each.action)
+    == [:return_credit(none, 1), :return_credit(none, 1), :return_credit("p", 3)]
+  expect complaint(on_ring("a send *1")) == `event 1 has "credits", but isn't a return`
+  expect complaint(on_ring("a send, a wait b *1")) == `event 2 has "credits", but isn't a return`
+
+  var null_credits = on_ring("a return")
+  null_credits.events[0].credits = some(none)
+  expect complaint(null_credits) == `event 1 has a null for its "credits"`
+}
+
 test "every event has a time or none does, and time never goes back" {
   expect complaint(on_ring("a send @5, b send @4")) == "event 2 is earlier than the one before"
   expect complaint(on_ring("a send @5, a return"))
