@@ -260,13 +260,19 @@ table refusal_kind(action: Action) -> Kind {
   :wait_on(_)          => :refused_wait
 }
 
-// A return that names a flit can be refused while other credits are in flight.
+// A return that names a flit, or has several credits, can be refused while some are in flight.
 fn why_returns_were_refused(outcome: Outcome) -> Text {
-  if outcome.refused.any(event => event.action is :return_credit(some(_), _)) {
-    "No matching credit was in flight to return."
-  } else {
-    "No credit was in flight to return."
-  }
+  shortage(
+    outcome.refused.any(event => event.action is :return_credit(some(_), _)),
+    outcome.refused.any(event => event.action is :return_credit(_, count) and count > 1),
+  )
+}
+
+table shortage(names_flit: Bool, has_several: Bool) -> Str {
+  false | false => "No credit was in flight to return."
+  true  | false => "No matching credit was in flight to return."
+  false | true  => "Too few credits were in flight to return."
+  true  | true  => "Too few matching credits were in flight to return."
 }
 
 // One finding stands for them all, since a channel that has gone wrong may have thousands.

@@ -95,6 +95,19 @@ test "a refused return's detail is true of each that it counts" {
     == [(some(2), "No matching credit was in flight to return.")]
 }
 
+test "a return that's refused for having too many credits doesn't say that none was in flight" {
+  for (returns, detail) in [
+    ("spur return *2", "Too few credits were in flight to return."),
+    ("spur return #p *2", "Too few matching credits were in flight to return."),
+    ("spur return #x, spur return *2", "Too few matching credits were in flight to return."),
+    ("spur return #x *1", "No matching credit was in flight to return."),
+    ("spur send, spur return *2, spur return *1", "No credit was in flight to return."),
+  ] {
+    findings = audit(on_ring("spur send #p, {returns}")).findings
+    expect findings.first_where(each => each.kind == :refused_return)?.detail == detail
+  }
+}
+
 test "a run ends at its last event on any channel, even one that's refused" {
   trace = Trace { ..on_ring("spur send @0, spur send @1, b return @11"), deadline: 10 }
   expect summary_of(trace) == ["leak spur at 1 @0 x1", "refused_return b at 3 @11 x1"]
