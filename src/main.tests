@@ -538,6 +538,93 @@ test "a deadline needs no events, and may be 0 at the latest time" {
   })
 }
 
+// ## Returns of several credits
+
+test "a return of several credits is one event, whose counter has them all back" {
+  with_server(() => {
+    (ann, sends) = (sign_up("ann"), "a send, a send, a send")
+    expect audited(ann, on_one("{sends}, a return *2 3")) == ["leak a at 3 x1", "pending 0"]
+    expect ann.get("/logs/1").int_at("event_count") == 4
+    expect ann.get("/logs/1").json_at("credits") == `{"total":4,"held":3,"in_flight":1,"pending":0}`
+    expect audited(ann, on_one("{sends}, a return *2 2", "r2"))
+      == ["leak a at 3 x1", "imbalance a at 4", "pending 0"]
+  })
+}
+
+test "a receiver that saves up its credits isn't flagged" {
+  with_server(() => {
+    (ann, round) = (sign_up("ann"), "a send, a send, a send, a send, a return *4")
+    expect audited(ann, on_one("{round}, {round}, a send, a return *1")) == ["pending 0"]
+    expect ann.get("/logs/1").int_at("event_count") == 12
+    expect ann.get("/logs/1").int_at("credits.in_flight") == 0
+  })
+}
+
+test "a return of several credits takes the oldest of its flit, or the oldest of all" {
+  with_server(() => {
+    (ann, sends) = (sign_up("ann"), "a send #p, a send #q, a send #p, a send #p")
+    expect audited(ann, on_one("{sends}, a return #p *2")) == ["leak a at 2 x2", "pending 0"]
+    expect audited(ann, on_one("{sends}, a return #p *2, a return #q", "r2"))
+      == ["leak a at 4 x1", "pending 0"]
+    expect audited(ann, on_one("{sends}, a return *2", "r3")) == ["leak a at 3 x2", "pending 0"]
+  })
+}
+
+test "a late finding counts just the credits that were late" {
+  with_server(() => {
+    ann = sign_up("ann")
+    events = "a send @0, a send @1, a send @2, a send @5, a return *3 @12"
+    expect audited(ann, on_one(events, deadline: 10)) == ["late a at 5 @12 x2", "pending 1"]
+    expect ann.get("/logs/1").int_at("credits.in_flight") == 1
+    expect audited(ann, on_one("{events}, a return @16", "r2", deadline: 10))
+      == ["late a at 5 @12 x3", "pending 0"]
+    expect ann.get("/logs/2").int_at("credits.in_flight") == 0
+  })
+}
+
+test "a return of several credits ends a wait, unless it's refused" {
+  with_server(() => {
+    ann = sign_up("ann")
+    stuck = "east send, east send, west send, west send, east wait west, west wait east"
+    var trace = on_one("{stuck}, east return *2, east send, east send")
+    trace.channels = [
+      Declared { name: "east", from: "n0", to: "n1", buffer: 2 },
+      Declared { name: "west", from: "n1", to: "n0", buffer: 2 },
+    ]
+    expect audited(ann, trace) == ["leak west at 3 x2", "leak east at 8 x2", "pending 0"]
+
+    too_many = Trace { ..on_one("{stuck}, east return *3 0", "r2"), channels: trace.channels }
+    expect audited(ann, too_many) == [
+      "leak east at 1 x2",
+      "leak west at 3 x2",
+      "cycle east>west at 6",
+      "refused_return east at 7 x1",
+      "pending 0",
+    ]
+  })
+}
+
+test "a log with bad credits is turned away, and nothing is saved" {
+  with_server(() => {
+    ann = sign_up("ann")
+    good = json.encode(on_ring("a send, a return *1000000"))
+    for credits in ["0", "-1", "1.5", `"2"`, "1000001", "true", "[2]"] {
+      reply = ann.post("/logs", good.replace("1000000", credits))
+      expect reply.status() == 400 and reply.text_at("field") == "events[1].credits"
+    }
+
+    expect ann.post("/logs", good.replace("1000000", "null")).status() == 400
+    for events in ["a send *1", "a send, a wait b *1"] {
+      misplaced = json.encode(on_ring(events))
+      expect ann.post("/logs", misplaced).status() == 400
+      expect ann.post("/logs", misplaced.replace(`"credits":1`, `"credits":null`)).status() == 400
+    }
+
+    expect test_db.rows("select id from log").is_empty()
+    expect ann.post("/logs", good).status() == 201
+  })
+}
+
 // ## From the proved report to the reply
 
 fn paged_findings(client: TestClient, id: Int) -> List<Finding> {
