@@ -48,6 +48,16 @@ def flit_log(revision, sent, returned):
     return encode({"design": "flits", "revision": revision, "channels": [channel], "events": events})
 
 
+def saved_up_log(revision, sends, returns, **send_fields):
+    """One channel, whose sends are all alike, and then returns that each have their own fields."""
+    events = [{"channel": "a", "event": "send", **send_fields}] * sends
+    events += [{"channel": "a", "event": "return", **fields} for fields in returns]
+    channel = {"name": "a", "from": "x", "to": "y", "buffer": 1_000_000}
+    if "time" in send_fields:
+        channel["deadline"] = 0
+    return encode({"design": "saved up", "revision": revision, "channels": [channel], "events": events})
+
+
 def findings_of(log):
     return [(f["kind"], f["event"], f["count"]) for f in get(f"/logs/{log['id']}/findings")["items"]]
 
@@ -86,6 +96,21 @@ def check_flits():
     assert findings_of(upload(flit_log("all out", names, []))) == [("leak", 1, 2 * count)]
 
 
+def check_saved_up():
+    """A return takes time for the credits that it gives back, and a refused one doesn't count them."""
+    log = upload(saved_up_log("all but one", 300_000, [{"credits": 299_999}]))
+    assert findings_of(log) == [("leak", 300_000, 1)]
+
+    count = 325_000
+    log = upload(saved_up_log("all late", count, [{"credits": count, "flit": "p", "time": 1}], flit="p", time=0))
+    assert findings_of(log) == [("late", count + 1, count)]
+
+    count = 162_000
+    for revision, flit in [("too many", {}), ("too many of a flit", {"flit": "p"})]:
+        log = upload(saved_up_log(revision, count, [{"credits": count + 1, **flit}] * count, **flit))
+        assert findings_of(log) == [("leak", 1, count), ("refused_return", count + 1, count)]
+
+
 def check_widest():
     ring = upload(widest_log("r1", ring_size=MAX_CHANNELS))
     assert ring["finding_count"] == 6 * MAX_CHANNELS + 1
@@ -121,6 +146,7 @@ with running():
     sign_up("ann")
     check_longest()
     check_flits()
+    check_saved_up()
     check_widest()
     check_batch()
     check_malformed()
