@@ -1,5 +1,7 @@
 // One virtual channel's credits, and what each event does to them.
-import ./in_flight { Credit, InFlight, matching, without_oldest_matches }
+import ./in_flight {
+  Credit, InFlight, matching, oldest_match, without_oldest_match, without_oldest_matches,
+}
 
 pub type BufferSize = Int where 1 <= it <= 1_000_000
 
@@ -71,6 +73,24 @@ pub fn Channel.apply(edit self, action: Action, event: EventNumber, time: Time? 
 
   claim @late == old @late + brought_late(action, time, before, @deadline).map(_ => event)
 
+  // Only an overdue credit that leaves is counted as late, whatever leaves with it.
+  claim if action is :return_credit(_, _) {
+    @late.size - old @late.size
+      == overdue_among(before, @deadline, time) - overdue_among(@in_flight.items(), @deadline, time)
+  }
+
+  // A return of one credit needs just one match, and goes by the oldest.
+  claim if action is :return_credit(flit, 1) {
+    result == (oldest_match(before, flit) is not none)
+      and @in_flight.items() == without_oldest_match(before, flit)
+      and @late
+        == if oldest_match(before, flit) is some(credit) and is_overdue(credit, @deadline, time) {
+          old @late + [event]
+        } else {
+          old @late
+        }
+  }
+
   match action {
     :send(flit) => {
       if @held == 0 { return false }
@@ -80,7 +100,19 @@ pub fn Channel.apply(edit self, action: Action, event: EventNumber, time: Time? 
     :return_credit(flit, count) => {
       if @in_flight.returnable(flit) < count { return false }
       @wait = none  // The buffer is moving again.
-      for _ in 0..count {
+      for done in 0..count {
+        invariant @buffer == old @buffer and @deadline == old @deadline and @wait is none
+        invariant @held == old @held + done
+        invariant @in_flight.items() == without_oldest_matches(before, flit, done)
+        invariant @late
+          == old @late
+            + matching(before, flit)[..done]
+              .filter(credit => is_overdue(credit, @deadline, time))
+              .map(_ => event)
+        invariant @late.size - old @late.size
+          == overdue_among(before, @deadline, time)
+            - overdue_among(@in_flight.items(), @deadline, time)
+
         credit = @in_flight.give_back(flit) else panic("enough credits are in flight")
         @held += 1
         if @time_left(credit, time) is some(left) and left < 0 { @late.push(event) }
@@ -133,6 +165,10 @@ spec fn is_overdue(credit: Credit, deadline: Time?, now: Time?) -> Bool {
     and now is some(returned)
     and deadline is some(allowed)
     and returned - sent > allowed
+}
+
+spec fn overdue_among(credits: [Credit], deadline: Time?, now: Time?) -> Int {
+  credits.count(credit => is_overdue(credit, deadline, now))
 }
 
 // Those of these credits that the action gives back more than the deadline after their own sends.

@@ -20,6 +20,9 @@ pub type InFlight {
   claim every at, slot in @slots {
     if slot?.flit is some(name) { @by_flit.get(name) is some(queue) and queue.items().has(at) }
   }
+  claim every name: Text {
+    matching(credits_in(@slots), name).size == (@by_flit.get(name)?.size else 0)
+  }
 
 pub fn InFlight.new() -> InFlight {
   claim result.items().size == 0
@@ -111,7 +114,7 @@ pub spec fn InFlight.items(self) -> [Credit] { credits_in(@slots) }
 spec fn credits_in(slots: [Credit?]) -> [Credit] { slots.filter_map(slot => slot) }
 
 // A return with no name matches any credit.
-pub spec fn matches(credit: Credit, flit: Text?) -> Bool { flit is none or credit.flit == flit }
+spec fn matches(credit: Credit, flit: Text?) -> Bool { flit is none or credit.flit == flit }
 
 pub spec fn matching(credits: [Credit], flit: Text?) -> [Credit] {
   credits.filter(credit => matches(credit, flit))
@@ -127,6 +130,12 @@ pub spec fn without_oldest_match(credits: [Credit], flit: Text?) -> [Credit] {
 }
 
 pub spec fn without_oldest_matches(credits: [Credit], flit: Text?, count: Int) -> [Credit] {
+  claim every credit in result { credits.has(credit) }
+  claim if 0 <= count <= matching(credits, flit).size {
+    result.size == credits.size - count
+      and matching(result, flit) == matching(credits, flit)[count..]
+  }
+
   if count <= 0 { return credits }
   without_oldest_match(without_oldest_matches(credits, flit, count - 1), flit)
 }
