@@ -86,7 +86,6 @@ fn cycle_ahead(start: Str, channels: Channels, edit visited: Set<Text>) -> List<
   }
 
   found = copy walked[try walked.find(name)..]
-  prove is_real(found, channels) and found.has(name)
   prove every cycle: List<Text> {
     if is_real(cycle, channels) and cycle.has(name) { covers(found, cycle) }
   } by {

@@ -165,6 +165,7 @@ proof fn emptying(slots: [Credit?], at: Int, flit: Text?) {
   claim without_oldest_match(credits_in(slots), flit)
     == credits_in(slots[..at] + [none] + slots[at + 1..])
 
+  // Both lists split at that slot, and differ only in its credit.
   (before, after) = (credits_in(slots[..at]), credits_in(slots[at + 1..]))
   found = slots[at] else return
   prove credits_in(slots) == before + [found] + after

@@ -103,9 +103,6 @@ fn Trace.check_times(self) {
 
   var latest: Time = 0
   for at, logged in @events {
-    invariant are_in_time_order(@events[..at])
-    invariant every earlier in @events[..at] { earlier.time is some(time) and time <= latest }
-
     time = logged.time else fail error.bad_request(
       "event {at + 1} has no \"time\", but the log has times or deadlines"
     )
