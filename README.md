@@ -49,7 +49,7 @@ credits. Events are replayed in the order given, and are numbered from 1.
 | `event` | Meaning |
 |-|-|
 | `send` | The sender spends one credit, and a flit enters the buffer |
-| `return` | A flit leaves the buffer, and its credit goes back |
+| `return` | A flit leaves the buffer, and its credit goes back. With `credits`, that many do |
 | `wait` | The oldest flit needs a credit of the channel named by `on`, which starts where this one ends |
 
 Any event may have `held`, which is the sender's own credit counter just after it.
@@ -57,6 +57,16 @@ Any event may have `held`, which is the sender's own credit counter just after i
 A send or a return may have a `flit`, which is a name. Names may repeat, and are compared exactly. A
 return that has one gives back the oldest credit in flight on its channel whose send had that name,
 and is refused if there's none. Any other return gives back the channel's oldest.
+
+A return may have `credits`, a whole number from 1 to 1,000,000, whose default is 1. It gives back
+that many: the channel's oldest, or with a `flit`, the oldest whose sends had that name.
+
+    {"channel": "east", "event": "return", "credits": 3, "held": 4}
+
+That's one event, with one number, and its `held` is the counter once they're all back. It ends the
+channel's wait, and each of its credits is late or not by its own send's time. If fewer are in
+flight, or fewer of its flit, the whole return is refused and none comes back. Any other value of
+`credits`, even `null`, gets 400, and so does `credits` on a send or a wait.
 
 A log may have 16 MiB and 5,000 channels, a name 100 bytes, and a buffer 1,000,000 credits.
 
@@ -103,10 +113,10 @@ it also has that event's `time`.
 |-|-|-|-|
 | `imbalance` | `held` plus the credits in flight isn't the buffer's size | The channel's first such | |
 | `leak` | Credits are in flight at the end, and aren't pending | The send that spent the oldest of them | Credits |
-| `late` | A return came more than the deadline after its credit's send. It's still applied | The first | Events |
+| `late` | A credit came back more than the deadline after its send. Its return is still applied | The return that brought the first | Credits |
 | `cycle` | At the end, each channel waits on the next, which has no credit left | The latest of its waits | |
 | `refused_send` | The sender had no credit | The first | Events |
-| `refused_return` | No credit was in flight, or none of the flit that it names | The first | Events |
+| `refused_return` | Fewer credits were in flight than it gives back, or fewer of the flit that it names | The first | Events |
 | `refused_wait` | The buffer was empty | The first | Events |
 
 ## Routes
@@ -136,24 +146,25 @@ A list has up to 100 `items`. For more, pass its `next` as `?after=`. `GET /heal
 Proved of the audit, for every log, from its parsed JSON to its report:
 
 - The audit takes a log exactly when it has 1 to 5,000 channels with different names, each event is
-  on one of them, each wait, and nothing else, names a next hop, no wait names a flit, and its times
-  follow the rules above. It always ends, and never panics, though it could still run past a
-  request's limit on time or memory.
+  on one of them, each wait, and nothing else, names a next hop, no wait names a flit, only
+  returns have `credits`, which isn't null, and its times follow the rules above. It always ends,
+  and never panics, though it could still run past a request's limit on time or memory.
 - Each event is replayed on its own channel, once and in order.
 - After every event, a channel's credits in flight plus those held equal its buffer's size, in
   whatever order they come back.
-- A return gives back the oldest credit of the flit that it names, or the oldest of all if it names
-  none.
-- An event is refused exactly when it would take a count below zero, returns a flit that isn't in
-  flight, or is a wait on an empty buffer, and it then changes nothing. Each kind of refusal on a
-  channel gets a finding, which names the first and counts them all.
+- A return gives back as many credits as it says, or one if it doesn't say, and ends its channel's
+  wait. They're the oldest of the flit that it names, or the oldest of all if it names none.
+- An event is refused exactly when it would take a count below zero, returns more credits of a flit
+  than are in flight, or is a wait on an empty buffer, and it then changes nothing. Each kind of
+  refusal on a channel gets a finding, which names the first and counts them all.
 - A channel gets an imbalance finding just if a logged counter breaks the balance, and it names the
   first event that does.
 - A credit that's left in flight is pending exactly when it has a deadline and is within it. A
   channel gets a leak finding just if it has any others. That has their number, and names the send
   that spent the oldest. The leaks' counts and `pending` add up to `in_flight`.
-- A channel gets a `late` finding just if one of its credits came back after its deadline. It names
-  the first such return, and counts them all.
+- A channel gets a `late` finding just if one of its credits came back after its deadline. It counts
+  those credits, and names the return that brought the first. A credit that came back within its
+  deadline is never counted, whatever came back with it.
 - Each finding has the time of its event, or none if the log has no times.
 - A reported cycle is real at the end of the log: each channel's last wait still stands, and is on
   the next, whose credits are all in flight, and the last waits on the first. It names each channel
@@ -185,6 +196,6 @@ Only tested:
 - Accounts, quotas, and who may read or change a log. The routes are also run with and without a
   private log, and an outsider has to get the same replies. The one exception is that a new log's id
   shows how many uploads came before it.
-- The largest logs, alone and in a batch, and with flits that come back in any order, which
-  test/largest.py sends through the built server.
+- The largest logs, alone and in a batch, with flits that come back in any order, and with returns
+  of many credits, which test/largest.py sends through the built server.
 - That a request's work doesn't grow with other designers' logs, which test/crowded.py measures.
