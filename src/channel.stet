@@ -5,8 +5,8 @@ import ./in_flight {
 
 pub type BufferSize = Int where 1 <= it <= 1_000_000
 
-// How many credits one return gives back.
-pub type CreditCount = Int where 1 <= it <= 1_000_000
+// How many credits one return gives back. As an Int, it would make every event larger.
+pub type CreditCount = u32 where 1 <= it <= 1_000_000
 
 // An event's position in its log, counting from 1.
 pub type EventNumber = Int where it >= 1

@@ -608,7 +608,7 @@ test "a log with bad credits is turned away, and nothing is saved" {
   with_server(() => {
     ann = sign_up("ann")
     good = json.encode(on_ring("a send, a return *1000000"))
-    for credits in ["0", "-1", "1.5", `"2"`, "1000001", "true", "[2]"] {
+    for credits in ["0", "-1", "1.5", `"2"`, "1000001", "4294967297", "true", "[2]"] {
       reply = ann.post("/logs", good.replace("1000000", credits))
       expect reply.status() == 400 and reply.text_at("field") == "events[1].credits"
     }

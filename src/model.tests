@@ -177,7 +177,9 @@ pub fn random_log(seed: u64) -> Model {
     if has_flits and event != :wait and rng.below(4) > 0 { flit = "f{rng.below(3)}" }
 
     var credits: CreditCount? = none
-    if has_credits and event == :return_credit and rng.below(4) > 0 { credits = 1 + rng.below(4) }
+    if has_credits and event == :return_credit and rng.below(4) > 0 {
+      credits = u32(1 + rng.below(4))
+    }
 
     now += rng.below(3)
     time: Time? = if is_timed { now } else { none }

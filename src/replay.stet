@@ -68,7 +68,7 @@ spec fn is_refused(action: Action, buffer: Int, credits: [Credit]) -> Bool {
 spec fn credits_spent(action: Action) -> Int {
   match action {
     :send(_) => 1
-    :return_credit(_, count) => -count
+    :return_credit(_, count) => -Int(count)
     :wait_on(_) => 0
   }
 }
