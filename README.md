@@ -143,47 +143,59 @@ A list has up to 100 `items`. For more, pass its `next` as `?after=`. `GET /heal
 
 ## What's proved, and what's tested
 
+The proofs are about the log as it's replayed, which can differ from what the design did:
+
+- Counts are the replay's own. A logged `held` is checked against them, and never changes them.
+- A return is taken to bring the oldest credits that match. So if one is lost and flits have no
+  names, later credits can be called late though each was on time, and the loss can pass as pending.
+- A return of too many credits brings none back, so its channel can also show a leak or a cycle.
+
 Proved of the audit, for every log, from its parsed JSON to its report:
 
-- The audit takes a log exactly when it has 1 to 5,000 channels with different names, each event is
-  on one of them, each wait, and nothing else, names a next hop, no wait names a flit, only
-  returns have `credits`, which isn't null, and its times follow the rules above. It always ends,
-  and never panics, though it could still run past a request's limit on time or memory.
+- A log is accepted exactly when all of these hold:
+  - It has 1 to 5,000 channels with different names, and each event is on one of them.
+  - Each wait has an `on` that's a next hop, and has no `flit`. No other event has an `on`.
+  - Only returns have `credits`, and it's never `null`.
+  - Its times follow the rules above.
+- The audit always ends, and never panics. It could still pass a request's limit on time or memory.
 - Each event is replayed on its own channel, once and in order.
 - After every event, a channel's credits in flight plus those held equal its buffer's size, in
   whatever order they come back.
-- A return gives back as many credits as it says, or one if it doesn't say, and ends its channel's
-  wait. They're the oldest of the flit that it names, or the oldest of all if it names none.
-- An event is refused exactly when it would take a count below zero, returns more credits of a flit
-  than are in flight, or is a wait on an empty buffer, and it then changes nothing. Each kind of
-  refusal on a channel gets a finding, which names the first and counts them all.
-- A channel gets an imbalance finding just if a logged counter breaks the balance, and it names the
-  first event that does.
-- A credit that's left in flight is pending exactly when it has a deadline and is within it. A
-  channel gets a leak finding just if it has any others. That has their number, and names the send
-  that spent the oldest. The leaks' counts and `pending` add up to `in_flight`.
-- A channel gets a `late` finding just if one of its credits came back after its deadline. It counts
-  those credits, and names the return that brought the first. A credit that came back within its
-  deadline is never counted, whatever came back with it.
-- Each finding has the time of its event, or none if the log has no times.
-- A reported cycle is real at the end of the log: each channel's last wait still stands, and is on
-  the next, whose credits are all in flight, and the last waits on the first. It names each channel
-  once, starts at the least name, and has the latest of its waits as its event.
-- No such cycle is missed.
-- A report has no other findings, and none twice. They're in the order of their events, and its
-  totals of credits are the log's.
+- An event is refused exactly when it's a send with no credit, a return of more credits than are in
+  flight (of its flit, if it names one), or a wait by a channel with none in flight. It then moves
+  no credit, and starts or ends no wait.
+- Each kind of refusal on a channel gets one finding, which names the first and counts them all.
+- A return that isn't refused gives back as many credits as it says, or one if it doesn't say, and
+  ends its channel's wait. They're the oldest of its flit, or the oldest of all if it names none.
+- A channel gets an `imbalance` exactly when an event's `held` breaks the balance, even if that
+  event was refused. The finding names the first such event.
+- A credit that's in flight at the end is pending exactly when it has a deadline and is within it.
+  Any others on a channel make one `leak`, which counts them and names the send of the oldest. The
+  leaks' counts and `pending` add up to `in_flight`.
+- A channel gets a `late` exactly when one of its credits came back after its deadline. The finding
+  counts those credits, and names the return that brought the first. A credit that came back within
+  its deadline is never counted, whatever came back with it.
+- A cycle is reported exactly when it stands at the end of the log: each channel waits on the next,
+  whose credits are all in flight, and the last waits on the first. A channel waits from its latest
+  `wait` until its next return, leaving out refused events.
+- A cycle lists each channel once, starting from the name that sorts first. Its event is the latest
+  of its waits.
+- A report has no other findings, and none twice. They're in the order of their events, and each has
+  its event's time if the log has times.
+- A report's totals of credits are the sums of its channels'.
 
 Proved of a comparison, for any two lists of findings:
 
-- It calls a finding new, gone or remaining exactly by whether the other list has its kind on the
-  same channels.
+- A finding is `remaining` if both lists have its kind on the same channels, `new` if only the later
+  one does, and `gone` if only the earlier does. So `gone` may not mean fixed: the later log may
+  have renamed the channel, or left out the `held`, `deadline` or `end` that showed the fault.
 
 Checked by the database at each commit, and not proved:
 
 - A log's held and in-flight totals add up to its total, and no more are pending than are in flight.
-- A log's `finding_count`, which decides `?flagged=`, is the number of its saved findings. That goes
-  by a tally, which the program's statements can't name. Someone who edits `finding_tally` or
-  truncates `finding` by hand gets around it.
+- A log's `finding_count`, which decides `?flagged=`, is the number of its saved findings. The
+  program can't get around this check, but someone who edits the table `finding_tally` or truncates
+  `finding` by hand can.
 
 Only tested:
 
