@@ -63,3 +63,53 @@ Unless it says otherwise, an example has one channel with a buffer of 4.
    saved upload got 429.
 7. **The CSV has a time such as 123456789012345 as a plain number,** which Excel shows and saves
    rounded. I checked the file, and had no Excel to try.
+
+## 2027-01-07, a second look, at 0098192
+
+I found no new bug. The code hasn't changed since the review above, so its one bug is still open.
+
+### What I tried
+
+All of it was on the built server, with Postgres, and in places that the review above left out.
+
+- Crashing Postgres four times under two busy servers. Callers got 503 and retried, and each of 425
+  uploads was saved whole and once.
+- Upgrading databases that three earlier builds had filled, with 250 random logs each. Their
+  findings were unchanged, and each log got the same findings and totals when it was sent again.
+- A database of 9 million findings and 200,000 logs shared with one reviewer, with fresh and stale
+  statistics. No read took over 0.3 s.
+- 64 of the largest comparisons, exports, downloads or deletes at once, and 96 uploads of 16 MiB.
+  All succeeded. So did 31 shapes of large log, chosen to use the most memory.
+- Paging across two servers, 1,200 damaged cursors, and a cursor from another list. Logging out on
+  one server and reading on the other, and logging out during an upload.
+- An idempotency key used again with another body, route or account, and after a 400.
+- Uploads that were chunked, gzipped, dropped midway, in UTF-16, or had a byte order mark or one
+  16 MB token. Odd account names as reviewers, filtering by odd design names, and README.md's
+  first audit as it's written.
+
+I had no spreadsheet to open the CSV in.
+
+### For the owner to decide
+
+None of these breaks a rule in SPEC.md, README.md or NOTES.md, but each could mislead a user.
+
+1. **A flit that could take either of two channels can be reported as deadlocked.** `a` and `b` each
+   have a buffer of 1, and send once. `a` waits on `escape`, which has a credit, and then on `b`,
+   and `b` waits on `a`. That's a cycle, since only the last wait counts. A log can't say "either",
+   as a design with adaptive routing would need to.
+2. **A reviewer's comparison skips revisions that weren't shared.** r1 is clean, r2 and r3 have the
+   same leak, and only r1 and r3 are shared. The same URL calls the leak `remaining` for the owner,
+   and `new` for the reviewer. Only the reply's `base` shows why.
+3. **A misspelled or empty query parameter is ignored,** though an unknown field in a log gets 400.
+   `comparison?Base=1` and `comparison?base=` compare with the previous upload, `/logs?flaged=true`
+   lists clean logs too, and `findings.csv?kind=cycle` exports every kind.
+4. **Events at the same time go by their order in the file.** With a buffer of 1, a send at 0, a
+   send and then a return at 5, and a return at 8 get a `refused_send` and a `refused_return`. A
+   simulator may print one cycle's events in either order.
+5. **`/healthz` says 200 `ok` while Postgres is down,** and other requests get 503.
+6. **Large uploads at once need more memory than README.md lets on,** since it gives no figure. With
+   `STET_MEMORY=1GiB`, 3 of 8 uploads of 16 MiB got 500, and with 2GiB, 2 of 32 did. With 256MiB,
+   most such logs failed even alone. The server stayed up, and in the first two runs I checked that
+   only the uploads that got 201 were saved.
+7. **An account keeps 20 sessions, which no page says.** After 21 more logins my first token got
+   401, so a script that logs in for each upload can sign its designer out.
