@@ -885,6 +885,87 @@ test "another designer's design of the same name isn't an earlier revision" {
   })
 }
 
+// ## Queries
+
+// Ann's r1 is clean, and her r2 and r3 have the same leak. Their ids are 1 to 3.
+fn ann_with_three_revisions() -> TestClient {
+  ann = sign_up("ann")
+  for (revision, events) in [("r1", ""), ("r2", "a send"), ("r3", "a send")] {
+    expect post_log(ann, on_one(events, revision)).status() == 201
+  }
+
+  ann
+}
+
+fn refuses_parameter(reply: Reply, name: Str) -> Bool {
+  reply.status() == 400
+    and reply.text_at("field") == name
+    and reply.text_at("error").starts_with("{name}: ")
+}
+
+test "a mistyped or empty base isn't taken to mean the previous revision" {
+  with_server(() => {
+    ann = ann_with_three_revisions()
+    expect column(ann.get("/logs/3/comparison?base=1"), "kind", "findings.new") == ["leak"]
+    for query in ["", "?"] {
+      reply = ann.get("/logs/3/comparison{query}")
+      expect column(reply, "after.kind", "findings.remaining") == ["leak"]
+    }
+
+    expect refuses_parameter(ann.get("/logs/3/comparison?Base=1"), "Base")
+    expect refuses_parameter(ann.get("/logs/3/comparison?base="), "base")
+    expect refuses_parameter(ann.get("/logs/3/comparison?base"), "base")
+  })
+}
+
+test "a mistyped or empty filter doesn't list every log" {
+  with_server(() => {
+    ann = ann_with_three_revisions()
+    for query in ["flagged=true", "flagged=true&", "flagged=true&after=", "&&flagged=true"] {
+      expect column(ann.get("/logs?{query}"), "revision") == ["r3", "r2"]
+    }
+
+    first = ann.get("/logs?flagged=true&limit=1")
+    expect column(first, "revision") == ["r3"]
+    expect column(ann.get("/logs?flagged=true&limit=1&after={first.text_at("next")}"), "revision")
+      == ["r2"]
+
+    expect refuses_parameter(ann.get("/logs?flaged=true"), "flaged")
+    expect refuses_parameter(ann.get("/logs?flagged="), "flagged")
+    expect refuses_parameter(ann.get("/logs?design="), "design")
+    expect refuses_parameter(ann.get("/logs?flagged=true&kind=leak"), "kind")
+    expect anonymous().get("/logs?flaged=true").status() == 401
+  })
+}
+
+test "a log's parts refuse a filter that they don't have, and that says nothing of the log" {
+  with_server(() => {
+    (ann, bob) = (ann_with_three_revisions(), sign_up("bob"))
+    expect column(ann.get("/logs/3/findings?kind=leak"), "kind") == ["leak"]
+    expect refuses_parameter(ann.get("/logs/3/findings?Kind=leak"), "Kind")
+    expect refuses_parameter(ann.get("/logs/3/findings?kind="), "kind")
+    expect refuses_parameter(ann.get("/logs/3/findings.csv?kind=cycle"), "kind")
+    expect refuses_parameter(ann.get("/logs/3/source?x=1"), "x")
+    expect refuses_parameter(ann.get("/logs/3/reviewers?name=bob"), "name")
+
+    private = bob.get("/logs/3/findings?Kind=leak")
+    missing = bob.get("/logs/99/findings?Kind=leak")
+    expect private.status() == missing.status() and private.body == missing.body
+  })
+}
+
+test "a write that has a parameter isn't done" {
+  with_server(() => {
+    ann = ann_with_three_revisions()
+    expect refuses_parameter(ann.delete("/logs/3?dry_run=true"), "dry_run")
+    expect refuses_parameter(
+      ann.post("/logs?deadline=10", json.encode(on_one("", "r4"))),
+      "deadline",
+    )
+    expect column(ann.get("/logs"), "revision") == ["r3", "r2", "r1"]
+  })
+}
+
 // ## Idempotency keys
 
 fn with_key_quota(keys: Int, scene: fn()) {
