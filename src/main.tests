@@ -966,6 +966,67 @@ test "a write that has a parameter isn't done" {
   })
 }
 
+// What README.md says that each route takes.
+table documented_parameters(method: Str, pattern: Str) -> Str {
+  "GET" | "/logs"                => "flagged design after limit"
+  "GET" | "/logs/:id/findings"   => "kind after limit"
+  "GET" | "/logs/:id/reviewers"  => "after limit"
+  "GET" | "/logs/:id/comparison" => "base"
+  _     | _                      => ""
+}
+
+// Each has a value that would be good if its name were. An empty `after` is the first page.
+const sample_parameters: Str =
+  "flagged=true design=d kind=leak base=1 limit=1 after= Limit=1 limit[]=1 id=3 name=bob x=1"
+
+// This asks the server for its routes, so it covers any that's added later.
+test "no route of a log succeeds with a parameter ignored" {
+  with_server(() => {
+    (ann, _) = (ann_with_three_revisions(), sign_up("bob"))
+    expect share(ann, 3, "bob") == 204
+    routes = scenarios.served_routes().filter(((_, pattern)) => pattern.starts_with("/logs"))
+    expect routes.size >= 10
+
+    for (method, pattern) in routes {
+      path = pattern.replace(":id", "3").replace(":name", "bob")
+      body = if method != "POST" {
+        ""
+      } else if pattern == "/logs" {
+        json.encode(on_one("", "r4"))
+      } else {
+        `{"name":"ann"}`
+      }
+
+      taken = documented_parameters(method, pattern).words().list()
+      for pair in sample_parameters.words() {
+        (name, _) = pair.cut('=')
+        for (query, is_good) in [
+          ("{pair}", taken.has(name)),
+          ("&{pair}&", taken.has(name)),
+          ("{name}=", taken.has(name) and name == "after"),
+          ("{name}", taken.has(name) and name == "after"),
+          // No parameter may have a NUL, so a route that accepts one didn't read it.
+          ("{name}=%00", false),
+          ("{pair}&{name}=%00", false),
+          ("{name}=%00&{pair}", false),
+          ("{pair}&{name}=", false),
+          ("{pair}&other=1", false),
+          ("{pair}&=1", false),
+          ("{pair}&%zz", false),
+        ] {
+          expect ann.call(method, "{path}?{query}", body).status()
+            == if is_good { 200 } else { 400 }
+        }
+      }
+
+      expect anonymous().call(method, "{path}?x=1", body).status() == 401
+    }
+
+    expect column(ann.get("/logs"), "revision") == ["r3", "r2", "r1"]
+    expect column(ann.get("/logs/3/reviewers"), "name") == ["bob"]
+  })
+}
+
 // ## Idempotency keys
 
 fn with_key_quota(keys: Int, scene: fn()) {
