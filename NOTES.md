@@ -35,6 +35,7 @@
     it.
 12. A return without `credits`, or with 1, is a single return. A log that has only those gets the
     findings and totals that it got before returns had `credits`.
+13. No request at or under `/logs` succeeds with one of its query's parameters ignored.
 
 ## Other rules
 
@@ -68,6 +69,8 @@
 - The CSV has a `time` as a plain number, so Excel shows one of over 11 digits rounded.
 - The previous revision is the same owner's latest earlier upload of the design that the caller may
   read. If there's none, the reply is 404 `no_earlier_revision`.
+- A parameter that a route doesn't take, or that's empty, gets its 400 before the log is looked up,
+  and uses none of the quota of keys. A path or a method that no route has still gets 404 or 405.
 - A log that the caller may not read gets 404. A reviewer can't share it or delete it, sees only
   themselves among its reviewers, and may remove themselves.
 

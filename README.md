@@ -139,7 +139,23 @@ The CSV's columns are `design`, `revision`, `kind`, `channels`, `event`, `count`
 `time`. A cycle's channels are joined by ` > `. A name that has such a `>` of its own, or that
 starts with `"`, is written as a JSON string.
 
-A list has up to 100 `items`. For more, pass its `next` as `?after=`. `GET /healthz` needs no token.
+A list has up to `limit` of its `items`, which is a whole number from 1 to 100, and by default 100.
+For more, pass its `next` as `?after=`. `GET /healthz` needs no token.
+
+### Query parameters
+
+At or under `/logs`, these are the only ones that are taken:
+
+| Route | Parameters |
+|-|-|
+| `GET /logs` | `flagged`, `design`, `after`, `limit` |
+| `GET /logs/:id/findings` | `kind`, `after`, `limit` |
+| `GET /logs/:id/reviewers` | `after`, `limit` |
+| `GET /logs/:id/comparison` | `base` |
+
+Any other gets 400, with an error that names it, and nothing changes. Names are compared exactly.
+One that's repeated or has an empty value gets 400 too, except that an empty `after` means the first
+page. A bare `?` or a stray `&` is harmless, and a caller with no token gets 401 whatever the query.
 
 ## What's proved, and what's tested
 
@@ -208,6 +224,7 @@ Only tested:
 - Accounts, quotas, and who may read or change a log. The routes are also run with and without a
   private log, and an outsider has to get the same replies. The one exception is that a new log's id
   shows how many uploads came before it.
+- That no route at or under `/logs` ignores a query parameter.
 - The largest logs, alone and in a batch, with flits that come back in any order, and with returns
   of many credits, which test/largest.py sends through the built server.
 - That a request's work doesn't grow with other designers' logs, which test/crowded.py measures.

@@ -14,6 +14,7 @@ import server/session_sql
 import ./accounts
 import ./database
 import ./logs
+import ./queries
 import ./quota
 import ./reviews
 import ./sharing
@@ -58,6 +59,7 @@ fn main() {
         request => members_sql.identify_caller(request, database.accounts),
         http.json_errors,
         add_routes,
+        order: queries.Strict {},
       )
     }
   })

@@ -966,6 +966,17 @@ test "a write that has a parameter isn't done" {
   })
 }
 
+test "HEAD takes what GET does, and a path's spelling doesn't get around the check" {
+  with_server(() => {
+    ann = sign_up("ann")
+    expect ann.call("HEAD", "/logs?flagged=true", "").status() == 200
+    expect ann.call("HEAD", "/logs?flaged=true", "").status() == 400
+    expect refuses_parameter(ann.get("/%6cogs?flaged=true"), "flaged")
+    expect ann.get("/logs?fl%61gged=true").status() == 200
+    expect ann.post("/logout?x=1", "").status() == 204
+  })
+}
+
 // What README.md says that each route takes.
 table documented_parameters(method: Str, pattern: Str) -> Str {
   "GET" | "/logs"                => "flagged design after limit"
@@ -1047,6 +1058,14 @@ test "sharing a log again and again can't fill the database with keys" {
     expect upload(bo.with_header("idempotency-key", "k"), "").status() == 201
     wait(25h)
     expect share(ann.with_header("idempotency-key", "k5"), id, "bo") == 204
+  })
+}
+
+test "a write that's refused for its query uses no key" {
+  with_key_quota(1, () => {
+    (ann, log) = (sign_up("ann").with_header("idempotency-key", "k"), json.encode(on_one("")))
+    expect ann.post("/logs?x=1", log).status() == 400
+    expect ann.post("/logs", log).status() == 201
   })
 }
 
