@@ -14,7 +14,8 @@ def encode(value):
     return json.dumps(value, separators=(",", ":")).encode()
 
 
-def call(method, path, body=None, status=200):
+def send(method, path, body=None):
+    """Returns the reply's status and its content."""
     headers = {"content-type": "application/json"}
     if token:
         headers["authorization"] = f"Bearer {token}"
@@ -26,7 +27,12 @@ def call(method, path, body=None, status=200):
         reply = error
     content = reply.read()
     print(f"{method} {path}: {reply.status}, {len(content)} bytes, {time.monotonic() - began:.2f} s")
-    assert reply.status == status, content[:500]
+    return reply.status, content
+
+
+def call(method, path, body=None, status=200):
+    got, content = send(method, path, body)
+    assert got == status, content[:500]
     return content
 
 
@@ -54,8 +60,8 @@ def sign_up(name):
 
 
 @contextlib.contextmanager
-def running():
-    server = subprocess.Popen([os.environ["PROGRAM"]])
+def running(**settings):
+    server = subprocess.Popen([os.environ["PROGRAM"]], env={**os.environ, **settings})
     try:
         wait_until_up()
         yield
