@@ -2,8 +2,12 @@
 """Sends more large logs at once than fit in the built server's memory."""
 import concurrent.futures
 import json
+import os
+import random
+import socket
 import time
 
+import service
 from service import call, encode, get, running, send, sign_up, upload
 
 SENDS = 350_000
@@ -17,6 +21,28 @@ def log_of(events, buffer=1_000_000):
 
 def named_sends(count):
     return log_of([{"channel": "a", "event": "send", "flit": str(at)} for at in range(count)])
+
+
+def refused_sends(count):
+    return log_of([{"channel": "a", "event": "send"}] * count, buffer=1)
+
+
+def many_findings(count):
+    """For its size, this takes the most memory."""
+    names = [f"{at:x}" for at in range(count)]
+    steps = [{"event": "return", "held": 9}, {"event": "wait"}, {"event": "send"}, {"event": "send"}, {"event": "wait"}]
+    events = [
+        {"channel": name, **step, **({"on": name} if step["event"] == "wait" else {})}
+        for name in names
+        for step in steps
+    ]
+    channels = [{"name": name, "from": "x", "to": "x", "buffer": 1} for name in names]
+    return encode({"design": "nightly", "revision": "@@", "channels": channels, "events": events})
+
+
+def padded(size):
+    """This takes more memory to save than to audit."""
+    return log_of([]).ljust(size)
 
 
 def revisions(logs):
@@ -58,5 +84,45 @@ def check_nightly_regression():
         upload(body)
 
 
+def check_mixed_batch(largest):
+    """Logs of every shape and size take turns, and none is turned away."""
+    rng = random.Random(1)
+    smaller = [shape(rng.randint(1, most // 4)) for shape, most in SHAPES for _ in range(4)]
+    logs = largest * 2 + smaller
+    rng.shuffle(logs)
+    sign_up("cy")
+    assert expect_saved_or_turned_away(revisions(logs)) == []
+
+
+def check_slow_sender(largest):
+    """An upload that's still arriving doesn't hold up the others."""
+    sign_up("di")
+    head = (
+        f"POST /logs HTTP/1.1\r\nhost: localhost\r\nauthorization: Bearer {service.token}\r\n"
+        f"content-length: {16 << 20}\r\n\r\n"
+    )
+    with socket.create_connection(("127.0.0.1", int(os.environ["PORT"]))) as slow:
+        slow.sendall(head.encode() + b" " * (1 << 20))
+        upload(largest[0])
+
+
+def check_no_room(largest):
+    """Wherever an upload runs out of memory, it gets 503 and leaves nothing behind."""
+    sign_up("ed")
+    too_large = revisions(log for log in largest if len(log) > 16_000_000)
+    for body in too_large:
+        call("POST", "/logs", body, 503)
+    assert get("/logs")["items"] == []
+    upload(revisions([named_sends(10)])[0])
+
+
+SHAPES = [(named_sends, SENDS), (refused_sends, 541_000), (many_findings, 5_000), (padded, 16 << 20)]
+LARGEST = [shape(most) for shape, most in SHAPES]
+
 with running(STET_MEMORY="1GiB"):
     check_nightly_regression()
+    check_mixed_batch(LARGEST)
+    check_slow_sender(LARGEST)
+
+with running(STET_MEMORY="96MiB"):
+    check_no_room(LARGEST)
