@@ -36,6 +36,8 @@
 12. A return without `credits`, or with 1, is a single return. A log that has only those gets the
     findings and totals that it got before returns had `credits`.
 13. No request at or under `/logs` succeeds with one of its query's parameters ignored.
+14. An upload that gets 201 is saved whole, and one that's turned away for lack of memory saves
+    nothing. With 1 GiB or more, none gets 500 for lack of memory.
 
 ## Other rules
 
@@ -60,6 +62,8 @@
 - A cycle is listed from its least name. Names of channels and designs are compared exactly.
 - A designer has one log for each design and revision. Another gets 409 `revision_taken`, and one
   that's past their quota gets 409 `over_quota`.
+- An upload waits for its turn only once all of it has arrived, so a slow sender holds no turn. A
+  smaller one may go ahead of one that doesn't fit yet, and a repeat of one that's saved needs none.
 - A write that repeats an `idempotency-key` within a day gets the first reply. Past an account's
   quota of keys, a write that has one gets 429, and a write that has none still goes through.
 - Two findings are the same if they have the same kind and channels. So one is `gone` if its channel

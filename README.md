@@ -19,6 +19,16 @@ To try it on a development database instead, run `kit/bin/with-database tmp/main
 | `HOSTS` | | The names that it answers to, once it's deployed |
 | `QUOTA_LOGS`, `QUOTA_BYTES` | 1,000 logs, 1 GiB | How much one designer may keep uploaded |
 | `QUOTA_KEYS` | 20,000 | How many writes with an `idempotency-key` header one account may send to each copy of the server in a day |
+| `STET_MEMORY` | The container's limit, or the machine's memory | The server's limit on memory, as in `STET_MEMORY=1GiB` |
+
+### Memory
+
+Give the server at least 1 GiB. The largest log takes about 200 MiB while it's audited and saved,
+and uploads that don't fit together wait their turn. One of the largest runs for each 768 MiB of the
+limit. In a container, set `STET_MEMORY` to two thirds of the container's own limit.
+
+An upload may wait 30 s for room to arrive, and then 30 s for its turn. If it can't wait any longer,
+or other requests leave it too little memory, it gets 503 and saves nothing, so send it again.
 
 ## A first audit
 
@@ -227,4 +237,6 @@ Only tested:
 - That no route at or under `/logs` ignores a query parameter.
 - The largest logs, alone and in a batch, with flits that come back in any order, and with returns
   of many credits, which test/largest.py sends through the built server.
+- That uploads take turns in 1 GiB, and that one which finds no room gets 503 and saves nothing,
+  which test/memory.py tries on the built server.
 - That a request's work doesn't grow with other designers' logs, which test/crowded.py measures.

@@ -120,6 +120,13 @@ test "when a revision is uploaded twice at once, only one is kept" {
   })
 }
 
+test "the time that a log takes to arrive doesn't count against its turn" {
+  with_server(() => {
+    slow = sign_up("ann").with_slow_body(90s).with_timeout(3m)
+    expect slow.post("/logs", json.encode(on_ring(deadlock)).pad_end(100_000)).status() == 201
+  })
+}
+
 type Uploaders = List<Person> where it.size <= 8
 
 // A save that's run again is quick here, but with large logs that piles up until some fail. It
@@ -1066,6 +1073,32 @@ test "a write that's refused for its query uses no key" {
     (ann, log) = (sign_up("ann").with_header("idempotency-key", "k"), json.encode(on_one("")))
     expect ann.post("/logs?x=1", log).status() == 400
     expect ann.post("/logs", log).status() == 201
+  })
+}
+
+test "a key that's sent twice at once saves one log, and can't be used for another" {
+  with_server(() => {
+    ann = sign_up("ann").with_header("idempotency-key", "k")
+    expect ann.post("/logs", "[]").status() == 400
+    replies = tasks.map_index(3, _ => upload(ann, deadlock))
+    expect replies.all(reply => reply.status() == 201 and reply.body == replies[0].body)
+
+    expect upload(ann, deadlock, "r2").text_at("code") == "key_reused"
+    expect ann.post("/logs", "[]").text_at("code") == "key_reused"
+    expect column(ann.get("/logs"), "revision") == ["r1"]
+  })
+}
+
+// Only a large body is let in before it's read.
+test "an upload counts once toward the quota of keys, whatever its size" {
+  log = json.encode(on_one("")).pad_end(each(0, 100_000))
+  with_key_quota(2, () => {
+    ann = sign_up("ann")
+    statuses = List.filled_by(3, at => {
+      ann.with_header("idempotency-key", "k{at}").post("/logs", log.replace("r1", "r{at}")).status()
+    })
+
+    expect statuses == [201, 201, 429]
   })
 }
 
