@@ -1126,6 +1126,29 @@ test "no mix of writes stores more keys than an account's quota" (first: Write, 
   })
 }
 
+// ## The health check
+
+fn is_healthy() -> Bool {
+  reply = anonymous().get("/healthz")
+  expect reply.status() == 503 or (reply.status() == 200 and reply.body == "ok")
+  reply.status() == 200
+}
+
+test "the health check fails while the database is down, and passes once it's back" {
+  with_server(() => {
+    ann = ann_with_three_revisions()
+    expect is_healthy()
+
+    scenarios.set_peer("sql", :down)
+    wait(2s)
+    expect not is_healthy()
+
+    scenarios.set_peer("sql", :ok)
+    expect becomes_true(10s, is_healthy)
+    expect column(ann.get("/logs"), "revision") == ["r3", "r2", "r1"]
+  })
+}
+
 // ## Keeping designers apart
 
 fn set_up_designer(name: Str) -> Customer {
