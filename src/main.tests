@@ -1149,6 +1149,44 @@ test "the health check fails while the database is down, and passes once it's ba
   })
 }
 
+type DatabaseState = up | refusing | silent | hanging_up
+type DatabaseStates = List<DatabaseState> where it.size <= 4
+
+test "the health check passes just when a designer can be served" (states: DatabaseStates) {
+  with_server(() => {
+    ann = sign_up("ann")
+    for state in states {
+      scenarios.set_peer("sql", match state {
+        :up => :ok
+        :refusing => :down
+        :silent => :stall
+        :hanging_up => :drop
+      })
+
+      if state == :up { expect becomes_true(10s, is_healthy) } else { wait(2s) }
+      asked = Clock.monotonic()
+      expect is_healthy() == (state == :up)
+      expect Clock.monotonic() - asked < 5s
+      expect (ann.get("/logs").status() == 200) == (state == :up)
+    }
+  })
+}
+
+test "the health check passes while uploads wait for the database's connections" {
+  test_db.run(main, database.Migrations.steps, settings: ["SQL_POOL=4"], () => {
+    ann = sign_up("ann")
+    scenarios.set_peer("sql", :slow(100ms))
+    _ = tasks.map_index(21, at => if at < 20 {
+      expect upload(ann, deadlock, "r{at}").status() == 201
+    } else {
+      for _ in 0..10 {
+        wait(1s)
+        expect is_healthy()
+      }
+    })
+  })
+}
+
 // ## Keeping designers apart
 
 fn set_up_designer(name: Str) -> Customer {
