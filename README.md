@@ -150,7 +150,9 @@ The CSV's columns are `design`, `revision`, `kind`, `channels`, `event`, `count`
 starts with `"`, is written as a JSON string.
 
 A list has up to `limit` of its `items`, which is a whole number from 1 to 100, and by default 100.
-For more, pass its `next` as `?after=`. `GET /healthz` needs no token.
+For more, pass its `next` as `?after=`.
+
+`GET /healthz` needs no token. It gets 200 `ok` if the database answers within 3 s, and 503 if not.
 
 ### Query parameters
 
@@ -239,4 +241,5 @@ Only tested:
   of many credits, which test/largest.py sends through the built server.
 - That uploads take turns in 1 GiB, and that one which finds no room gets 503 and saves nothing,
   which test/memory.py tries on the built server.
+- That `/healthz` fails while the database is down or silent, and passes during uploads.
 - That a request's work doesn't grow with other designers' logs, which test/crowded.py measures.

@@ -4,6 +4,7 @@
 import cores
 import settings
 import system
+import tasks
 import server/account
 import server/config
 import server/db { Db }
@@ -26,7 +27,13 @@ fn add_routes(edit router: http.Router<Text>) {
   logs.add_routes(edit router)
   reviews.add_routes(edit router)
   sharing.add_routes(edit router)
-  router.health("/healthz", () => true)
+  router.health("/healthz", can_reach_database)
+}
+
+// The pool keeps connections back from transactions, so this doesn't wait behind uploads.
+fn can_reach_database() -> Bool {
+  _ = tasks.limit_waits(3s, () => db.one<Int>("select 1")) catch _ { return false }
+  true
 }
 
 // HOSTS lists the names that the server answers to, and DATABASE_URL names the database.
