@@ -632,6 +632,22 @@ test "a log with bad credits is turned away, and nothing is saved" {
   })
 }
 
+test "credits that are out of range are told their own range" {
+  with_server(() => {
+    (ann, log) = (sign_up("ann"), json.encode(on_one("a return *777")))
+    for credits in ["-1", "0", "1000001", "4294967296", "4294967297"] {
+      reply = ann.post("/logs", log.replace("777", credits))
+      expect reply.status() == 400
+      expect reply.text_at("error") == "events[0].credits: must be 1 to 1000000"
+    }
+
+    unreadable = ann.post("/logs", log.replace("777", "1" + "0".repeat(30)))
+    expect unreadable.status() == 400
+    expect unreadable.text_at("error") == "events[0].credits: is out of range"
+    expect test_db.rows("select id from log").is_empty()
+  })
+}
+
 // ## From the proved report to the reply
 
 fn paged_findings(client: TestClient, id: Int) -> List<Finding> {
