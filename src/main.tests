@@ -648,6 +648,46 @@ test "credits that are out of range are told their own range" {
   })
 }
 
+// Each number in a log, with the range that README.md gives it.
+table NumberField | path: Str              | low: Int | high: Int {
+  buffer          | "channels[0].buffer"   | 1        | 1_000_000
+  credits         | "events[0].credits"    | 1        | 1_000_000
+  time            | "events[0].time"       | 0        | 999_999_999_999_999
+  end             | "end"                  | 0        | 999_999_999_999_999
+  deadline        | "deadline"             | 0        | 999_999_999_999_999
+  own_deadline    | "channels[0].deadline" | 0        | 999_999_999_999_999
+}
+
+test "no error states a range that isn't its field's own" (drawn: Int) {
+  // A narrower type would show at one of its ends.
+  var numbers: List<Int> = [drawn, -1, 0, 1_000_001, Int.min_value(), Int.max_value()]
+  for bits in [7, 8, 15, 16, 31, 32, 53] { numbers.append([1 << bits, -(1 << bits) - 1]) }
+
+  var trace = on_one("a return *7702 @7703", deadline: 7705, end: 7704)
+  trace.channels[0].buffer = 7701
+  trace.channels[0].deadline = 7706
+  log = json.encode(trace)
+  with_server(() => {
+    ann = sign_up("ann")
+    for field in NumberField.all {
+      marker = "770{Int(field) + 1}"
+      for number in numbers.filter(n => n < field.low or n > field.high) {
+        expect ann.post("/logs", log.replace(marker, "{number}")).text_at("error")
+          == "{field.path}: must be {field.low} to {field.high}"
+      }
+
+      for unreadable in ["9223372036854775808", "-9223372036854775809"] {
+        expect ann.post("/logs", log.replace(marker, unreadable)).text_at("error")
+          == "{field.path}: is out of range"
+      }
+    }
+
+    for number in numbers.filter(n => n < 1 or n > 100) {
+      expect ann.get("/logs?limit={number}").text_at("error") == "limit: it must be 1 to 100"
+    }
+  })
+}
+
 // ## From the proved report to the reply
 
 fn paged_findings(client: TestClient, id: Int) -> List<Finding> {
