@@ -227,8 +227,8 @@ Checked by the database at each commit, and not proved:
 
 Only tested:
 
-- Parsing the JSON, which checks each name and each number's range, and the words and numbers in a
-  finding's `detail`.
+- Parsing the JSON, which checks each name and each number's range, that an error gives its field's
+  own range, and the words and numbers in a finding's `detail`.
 - That the claims mean what the spec does. Audits of random networks are compared with a plain
   model, which shares no logic with the code or its claims.
 - That a report is saved, paged, compared and exported as it was made, and which log is the previous

@@ -1,8 +1,8 @@
 // A plain model of an audit, which takes the whole log in order and searches plain lists. It writes
 // the log as it goes, so that a logged counter can be right, or out by a chosen amount.
 import random
-import ./channel { CreditCount, Time }
-import ./trace { Declared, EventKind, Logged, Name, Trace }
+import ./channel { Time }
+import ./trace { Declared, EventKind, Logged, LoggedCount, Name, Trace }
 
 // `sends` has the numbers of those whose credits are still out.
 data Tally { buffer: Int, deadline: Int?, sends: List<Int> = [], on: Text = "", since: Int = 0 }
@@ -35,7 +35,7 @@ pub fn Model.log(
   counter_error: Int?,
   time: Time? = none,
   flit: Name? = none,
-  credits: CreditCount? = none,
+  credits: LoggedCount? = none,
 ) {
   number = @trace.events.size + 1
   edit tally = @tallies[name]
@@ -176,10 +176,8 @@ pub fn random_log(seed: u64) -> Model {
     var flit: Name? = none
     if has_flits and event != :wait and rng.below(4) > 0 { flit = "f{rng.below(3)}" }
 
-    var credits: CreditCount? = none
-    if has_credits and event == :return_credit and rng.below(4) > 0 {
-      credits = u32(1 + rng.below(4))
-    }
+    var credits: LoggedCount? = none
+    if has_credits and event == :return_credit and rng.below(4) > 0 { credits = 1 + rng.below(4) }
 
     now += rng.below(3)
     time: Time? = if is_timed { now } else { none }

@@ -1,7 +1,7 @@
 // The log that a designer uploads, and how its events are sorted into hops.
 import error
 import json { Json }
-import ./channel { Action, BufferSize, CreditCount, EventNumber, Time }
+import ./channel { Action, BufferSize, EventNumber, Time }
 import ./replay { Event }
 
 // This bounds a log's findings too, so that they can be compared and exported in one reply.
@@ -21,6 +21,10 @@ pub data Declared is Json {
   deadline: Time? = none,
 }
 
+// A `CreditCount` as it's read. The error for a number that didn't fit in a u32 would give the
+// u32's range.
+pub type LoggedCount = Int where 1 <= it <= 1_000_000
+
 pub type EventKind = send | return_credit | wait
 pub EventKind is Json { return_credit as "return" }
 
@@ -31,7 +35,7 @@ pub data Logged is Json {
   held: Int? = none,
   time: Time? = none,
   flit: Name? = none,
-  credits: CreditCount?? = none,  // A null is some(none), so that it can be turned away.
+  credits: LoggedCount?? = none,  // A null is some(none), so that it can be turned away.
 }
 
 pub data Trace is Json {
@@ -131,7 +135,7 @@ fn Logged.action(self, number: EventNumber, own: Declared, hops: Map<Text, Hop>)
     :send => :send(@flit)
     :return_credit => match @credits {
       none => :return_credit(@flit, 1)
-      some(some(count)) => :return_credit(@flit, count)
+      some(some(count)) => :return_credit(@flit, u32(count))
       some(none) => fail error.bad_request("event {number} has a null for its \"credits\"")
     }
     :wait => {
@@ -210,7 +214,7 @@ spec fn action_of(logged: Logged) -> Action {
   match logged.event {
     :send => :send(logged.flit)
     :return_credit =>
-      :return_credit(logged.flit, if logged.credits is some(some(count)) { count } else { 1 })
+      :return_credit(logged.flit, if logged.credits is some(some(count)) { u32(count) } else { 1 })
     :wait => :wait_on(logged.on else "")
   }
 }
