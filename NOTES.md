@@ -12,9 +12,6 @@
   reported, since one that cleared wasn't a deadlock.
 - **Are engineers and designers the same people?** There's one kind of account, and anyone may sign
   up. A log belongs to whoever uploaded it, who can let other accounts read it.
-- **What if a return has more `credits` than are in flight, or than its flit has?** All of it is
-  refused, by rule 3, and it counts as one refused event. No credit comes back, so those that were
-  in flight may show as a leak too, and the channel's wait goes on.
 
 ## Rules that must always hold
 
@@ -45,7 +42,6 @@
   repeated channel, a wait on a channel that isn't a next hop, a `flit` on a wait, `credits` on a
   send or a wait, and times that are missing, out of order or past the `end`. A refused event is a
   finding.
-- A `credits` of `null` gets 400, though a `null` in any other optional field is taken as missing.
 - A log's default `end` is the time of its last event, on any channel, even if that was refused.
 - The `detail` of a `refused_return` speaks of *matching* credits if any return that it counts named
   a flit. It says that *too few* were in flight, and not that none was, if any had `credits` over 1.
@@ -64,8 +60,10 @@
   that's past their quota gets 409 `over_quota`.
 - An upload waits for its turn only once all of it has arrived, so a slow sender holds no turn. A
   smaller one may go ahead of one that doesn't fit yet, and a repeat of one that's saved needs none.
-- A write that repeats an `idempotency-key` within a day gets the first reply. Past an account's
-  quota of keys, a write that has one gets 429, and a write that has none still goes through.
+- A write that repeats an `idempotency-key` within a day gets the first reply. But once an upload's
+  log has been deleted, its repeat gets 409 `already_done`, and saves nothing.
+- Each write that has a key counts toward the account's quota of keys, even a repeat. Past that
+  quota, a write that has one gets 429, and a write that has none still goes through.
 - Two findings are the same if they have the same kind and channels. So one is `gone` if its channel
   was renamed or left out, and an imbalance is gone if the later log has no `held` to show it. A
   leak is gone if the later log's credits are only pending, and a `late` if that log has no
@@ -80,6 +78,10 @@
 
 The owner has settled these:
 
+- A return of more `credits` than are in flight, or than its flit has, is refused whole, and counts
+  as one refused event. No credit comes back, so those that were in flight may show as a leak too,
+  and the channel's wait goes on.
+- A `credits` of `null` gets 400, though a `null` in any other optional field is taken as missing.
 - Any return that's applied ends a wait, even if a younger flit leaves first. So if the oldest flit
   is still stuck, the log has to say `wait` again, or its cycle isn't reported.
 - Logs are numbered by one counter, so a gap between my ids shows that others uploaded, but not who

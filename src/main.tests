@@ -1145,6 +1145,21 @@ test "a key that's sent twice at once saves one log, and can't be used for anoth
   })
 }
 
+test "a repeat gets the first reply until its log is deleted, and counts toward the quota" {
+  with_key_quota(3, () => {
+    ann = sign_up("ann")
+    keyed = ann.with_header("idempotency-key", "k1")
+    (first, again) = (upload(keyed, deadlock), upload(keyed, deadlock))
+    expect first.status() == 201 and again.status() == 201 and again.body == first.body
+
+    expect ann.delete("/logs/{first.int_at("id")}").status() == 204
+    deleted = upload(keyed, deadlock)
+    expect deleted.status() == 409 and deleted.text_at("code") == "already_done"
+    expect upload(keyed, deadlock).status() == 429
+    expect test_db.rows("select id from log").is_empty()
+  })
+}
+
 // Only a large body is let in before it's read.
 test "an upload counts once toward the quota of keys, whatever its size" {
   log = json.encode(on_one("")).pad_end(each(0, 100_000))
