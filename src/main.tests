@@ -1234,7 +1234,7 @@ test "the health check passes just when a designer can be served" (states: Datab
         :hanging_up => :drop
       })
 
-      if state == :up { expect becomes_true(10s, is_healthy) } else { wait(2s) }
+      wait(if state == :up { 10s } else { 2s })
       asked = Clock.monotonic()
       expect is_healthy() == (state == :up)
       expect Clock.monotonic() - asked < 5s
