@@ -27,8 +27,8 @@ Give the server at least 1 GiB. The largest log takes about 200 MiB while it's a
 and uploads that don't fit together wait their turn. One of the largest runs for each 768 MiB of the
 limit. In a container, set `STET_MEMORY` to two thirds of the container's own limit.
 
-An upload may wait 30 s for room to arrive, and then 30 s for its turn. If it can't wait any longer,
-or other requests leave it too little memory, it gets 503 and saves nothing, so send it again.
+An upload may wait 30 s before its body is read, and then 30 s for its turn. If it can't wait any
+longer, or other requests leave it too little memory, it gets 503 and saves nothing. Send it again.
 
 ## A first audit
 
