@@ -69,8 +69,6 @@
   leak is gone if the later log's credits are only pending, and a `late` if that log has no
   deadline.
 - The CSV has a `time` as a plain number, so Excel shows one of over 11 digits rounded.
-- The previous revision is the same owner's latest earlier upload of the design that the caller may
-  read. If there's none, the reply is 404 `no_earlier_revision`.
 - A parameter that a route doesn't take, or that's empty, gets its 400 before the log is looked up,
   and uses none of the quota of keys. A path or a method that no route has still gets 404 or 405.
 - A log that the caller may not read gets 404. A reviewer can't share it or delete it, sees only

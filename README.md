@@ -62,6 +62,10 @@ credits. Events are replayed in the order given, and are numbered from 1.
 | `return` | A flit leaves the buffer, and its credit goes back. With `credits`, that many do |
 | `wait` | The oldest flit needs a credit of the channel named by `on`, which starts where this one ends |
 
+**A channel waits on one channel at a time,** so each `wait` replaces the one before. A log can't say
+that a flit could take either of two channels, as it can with adaptive routing. Only the last one
+named counts, so that flit can show as part of a cycle though its other way out is free.
+
 Any event may have `held`, which is the sender's own credit counter just after it.
 
 A send or a return may have a `flit`, which is a name. Names may repeat, and are compared exactly. A
@@ -105,6 +109,10 @@ Here p's credit is a leak, with event 1 and time 0, and r's is pending.
 
 Each is a whole number from 0 to 999,999,999,999,999. A log with an `end` or any deadline needs
 times.
+
+**Events that have the same time go by their order in the file.** So if a sender spends a credit in
+the moment that it comes back, log the return first. Otherwise the send may be refused, and so may
+the return that answers it.
 
 A credit that's in flight at the end is *pending* if its channel has a deadline, and `end` minus its
 send's time is at most that. Any other is leaked. A log's `credits` has the `total`, and how many
@@ -153,6 +161,22 @@ A list has up to `limit` of its `items`, which is a whole number from 1 to 100, 
 For more, pass its `next` as `?after=`.
 
 `GET /healthz` needs no token. It gets 200 `ok` if the database answers within 3 s, and 503 if not.
+
+### Accounts
+
+**An account keeps 20 tokens.** Each login after that ends an earlier one, usually the one that has
+gone unused the longest, which then gets 401. So a script that logs in for each upload can sign its
+designer out. Have it log in once and keep the token, or log out when it's done.
+
+### Comparing revisions
+
+**The previous revision goes by the order of uploads,** and not by the revisions' names. It's the
+same owner's latest earlier upload of the design, among those that the caller may read. If there's
+none, the reply is 404 `no_earlier_revision`.
+
+So a reviewer who was given only r1 and r3 sees r3 compared with r1, while its owner sees it
+compared with r2. And a revision that's deleted and uploaded again moves last, after those that used
+to follow it. The reply's `base` says which log was used, and `?base=` lets you choose.
 
 ### Query parameters
 
