@@ -66,7 +66,12 @@ credits. Events are replayed in the order given, and are numbered from 1.
 that a flit could take either of two channels, as it can with adaptive routing. Only the last one
 named counts, so that flit can show as part of a cycle though its other way out is free.
 
-Any event may have `held`, which is the sender's own credit counter just after it.
+Any return that's applied ends its channel's wait, even if a younger flit leaves first. So if the
+oldest flit is still stuck, the log has to say `wait` again, or its cycle isn't reported. Nor is a
+cycle that clears before the log ends, since that wasn't a deadlock.
+
+Any event may have `held`, which is the sender's own credit counter just after it. Only that can
+break the balance, so a log with no `held` never shows an imbalance.
 
 A send or a return may have a `flit`, which is a name. Names may repeat, and are compared exactly. A
 return that has one gives back the oldest credit in flight on its channel whose send had that name,
@@ -164,11 +169,18 @@ For more, pass its `next` as `?after=`.
 
 ### Accounts
 
+Designers and the engineers who review their logs have the same kind of account, and anyone may sign
+up. A log belongs to whoever uploaded it, who can let other accounts read it as its reviewers.
+
 **An account keeps 20 tokens.** Each login after that ends an earlier one, usually the one that has
 gone unused the longest, which then gets 401. So a script that logs in for each upload can sign its
 designer out. Have it log in once and keep the token, or log out when it's done.
 
 ### Comparing revisions
+
+Two findings are the same if they have the same kind and channels, so `gone` may not mean fixed. The
+later log may have renamed the channel or left it out, or may lack the `held`, `deadline` or `end`
+that showed the fault. A leak is also gone if the later log's credits are only pending.
 
 **The previous revision goes by the order of uploads,** and not by the revisions' names. It's the
 same owner's latest earlier upload of the design, among those that the caller may read. If there's
@@ -239,8 +251,7 @@ Proved of the audit, for every log, from its parsed JSON to its report:
 Proved of a comparison, for any two lists of findings:
 
 - A finding is `remaining` if both lists have its kind on the same channels, `new` if only the later
-  one does, and `gone` if only the earlier does. So `gone` may not mean fixed: the later log may
-  have renamed the channel, or left out the `held`, `deadline` or `end` that showed the fault.
+  one does, and `gone` if only the earlier does.
 
 Checked by the database at each commit, and not proved:
 
