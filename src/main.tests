@@ -23,7 +23,16 @@ with scenarios
 // The test database accepts any client, so its password is empty.
 with Keys, KeyChecks = FakeKeys.with_keys([("DATABASE_URL", "".bytes)])
 
-fn with_server(scene: fn()) { test_db.run(main, database.Migrations.steps, scene) }
+// The database starts with `migrations` applied and then `old_rows` added, and the server runs any
+// later migrations itself.
+fn with_server(
+  settings: [Str] = [],
+  migrations: [db.Step] = database.Migrations.steps,
+  old_rows: [Sql] = [],
+  scene: fn(),
+) {
+  test_db.run(main, migrations, settings: settings, inserts: old_rows, scene)
+}
 
 fn credentials(name: Str, password: Str = "correct horse") -> Text {
   json.object().put("name", name).put("password", password).finish()
@@ -55,24 +64,23 @@ test "logging in takes the password, and logging out ends just that session" {
 
 // ## Uploads
 
-fn upload(client: TestClient, events: Str, revision: Str = "r1", design: Str = "ring") -> Reply {
-  client.post("/logs", json.encode(on_ring(events, revision, design)))
-}
+// A test only posts to /logs itself if it needs JSON that no Trace is written as.
+fn upload(client: TestClient, trace: Trace) -> Reply { client.post("/logs", json.encode(trace)) }
 
 test "an upload is audited" {
   with_server(() => {
-    reply = upload(sign_up("ann"), deadlock)
+    reply = upload(sign_up("ann"), on_ring(deadlock))
     expect reply.status() == 201 and reply.text_at("design") == "ring"
     expect reply.int_at("event_count") == 6 and reply.int_at("finding_count") == 4
     expect reply.json_at("credits") == `{"total":5,"held":2,"in_flight":3,"pending":0}`
-    expect upload(anonymous(), deadlock).status() == 401
+    expect upload(anonymous(), on_ring(deadlock)).status() == 401
   })
 }
 
 test "a malformed log is turned away, and told where it's wrong" {
   with_server(() => {
     ann = sign_up("ann")
-    undeclared = upload(ann, "a send, x send")
+    undeclared = upload(ann, on_ring("a send, x send"))
     expect undeclared.status() == 400
     expect undeclared.text_at("error") == "event 2 is on a channel that isn't declared"
 
@@ -91,8 +99,8 @@ test "a malformed log is turned away, and told where it's wrong" {
 test "a log with a bad time or flit is turned away, and nothing is saved" {
   with_server(() => {
     ann = sign_up("ann")
-    expect upload(ann, "a send @5, a return @4").status() == 400
-    expect upload(ann, "a send @5, a return").status() == 400
+    expect upload(ann, on_ring("a send @5, a return @4")).status() == 400
+    expect upload(ann, on_ring("a send @5, a return")).status() == 400
 
     good = json.encode(on_ring("a send @7"))
     for time in ["-1", "1.5", "1000000000000000", `"7"`] {
@@ -100,7 +108,7 @@ test "a log with a bad time or flit is turned away, and nothing is saved" {
       expect reply.status() == 400 and reply.text_at("field") == "events[0].time"
     }
 
-    expect upload(ann, "a send #p, a wait b #p").status() == 400
+    expect upload(ann, on_ring("a send #p, a wait b #p")).status() == 400
     named = json.encode(on_ring("a send #p"))
     for flit in ["", "p".repeat(101), `p\u0000`] {
       reply = ann.post("/logs", named.replace(`"p"`, "\"{flit}\""))
@@ -114,9 +122,9 @@ test "a log with a bad time or flit is turned away, and nothing is saved" {
 test "when a revision is uploaded twice at once, only one is kept" {
   with_server(() => {
     ann = sign_up("ann")
-    statuses = tasks.map_index(2, _ => upload(ann, deadlock).status())
+    statuses = tasks.map_index(2, _ => upload(ann, on_ring(deadlock)).status())
     expect statuses.sorted() == [201, 409]
-    expect upload(sign_up("bo"), deadlock).status() == 201
+    expect upload(sign_up("bo"), on_ring(deadlock)).status() == 201
   })
 }
 
@@ -127,6 +135,7 @@ test "the time that a log takes to arrive doesn't count against its turn" {
   })
 }
 
+type Person = ann | bo | cy
 type Uploaders = List<Person> where it.size <= 8
 
 // A save that's run again is quick here, but with large logs that piles up until some fail. It
@@ -135,7 +144,7 @@ test "uploads that overlap are each saved at the first try" (uploaders: Uploader
   with_server(() => {
     clients = Person.all.map(person => sign_up(person.name))
     ids = tasks.map_index(uploaders.size, at => {
-      upload(clients[Int(uploaders[at])], deadlock, "r{at}").int_at("id")
+      upload(clients[Int(uploaders[at])], on_ring(deadlock, "r{at}")).int_at("id")
     })
 
     expect ids.sorted() == List.filled_by(uploaders.size, at => at + 1)
@@ -143,16 +152,16 @@ test "uploads that overlap are each saved at the first try" (uploaders: Uploader
 }
 
 test "uploads that race can't pass a designer's quota of logs" {
-  test_db.run(main, database.Migrations.steps, settings: ["QUOTA_LOGS=2"], () => {
+  with_server(settings: ["QUOTA_LOGS=2"], () => {
     ann = sign_up("ann")
-    first = upload(ann, "", "first").int_at("id")
-    statuses = tasks.map_index(3, at => upload(ann, deadlock, "r{at}").status())
+    first = upload(ann, on_ring("", "first")).int_at("id")
+    statuses = tasks.map_index(3, at => upload(ann, on_ring(deadlock, "r{at}")).status())
     expect statuses.sorted() == [201, 409, 409]
-    expect upload(ann, "", "last").text_at("code") == "over_quota"
-    expect upload(sign_up("bo"), "").status() == 201
+    expect upload(ann, on_ring("", "last")).text_at("code") == "over_quota"
+    expect upload(sign_up("bo"), on_ring("")).status() == 201
 
     expect ann.delete("/logs/{first}").status() == 204
-    expect upload(ann, "", "last").status() == 201
+    expect upload(ann, on_ring("", "last")).status() == 201
   })
 }
 
@@ -160,10 +169,10 @@ test "in any order, two uploads can't both take the last of a quota" {
   set_time_limit(5m)
   size = json.encode(on_ring(deadlock)).size
   quota = each("QUOTA_LOGS=1", "QUOTA_BYTES={2 * size - 1}")
-  test_db.run(main, database.Migrations.steps, settings: ["{quota}"], () => {
+  with_server(settings: ["{quota}"], () => {
     ann = sign_up("ann")
     simulate(only: [], () => {
-      statuses = tasks.map_index(2, at => upload(ann, deadlock, "r{at}").status())
+      statuses = tasks.map_index(2, at => upload(ann, on_ring(deadlock, "r{at}")).status())
       expect statuses.sorted() == [201, 409]
     })
   })
@@ -171,40 +180,40 @@ test "in any order, two uploads can't both take the last of a quota" {
 
 test "a designer's logs may fill their quota of bytes exactly" {
   size = json.encode(on_ring("")).size
-  test_db.run(main, database.Migrations.steps, settings: ["QUOTA_BYTES={2 * size}"], () => {
+  with_server(settings: ["QUOTA_BYTES={2 * size}"], () => {
     ann = sign_up("ann")
-    expect upload(ann, "", "r1").status() == 201
-    expect upload(ann, "", "r10").text_at("code") == "over_quota"
-    expect upload(ann, "", "r2").status() == 201
+    expect upload(ann, on_ring("", "r1")).status() == 201
+    expect upload(ann, on_ring("", "r10")).text_at("code") == "over_quota"
+    expect upload(ann, on_ring("", "r2")).status() == 201
   })
+}
+
+// Sends a statement that no route does, and returns how many rows it changed.
+fn change_rows(statement: sql.Statement) -> Int {
+  with db.Pool = db.new_pool(), db.Db = test_db.of_scene() { db.execute(statement) }
+}
+
+// The database's complaint about a statement that it has to refuse.
+fn refusal_of(statement: sql.Statement) -> Text {
+  _ = change_rows(statement) catch e { return "{e}" }
+  panic("the database accepted the statement")
 }
 
 test "the database refuses totals that don't add up" {
   with_server(() => {
-    _ = upload(sign_up("ann"), deadlock)
-    with db.Pool = db.new_pool(), db.Db = test_db.of_scene() {
-      expect db.execute("update log set credits_held = 3, credits_in_flight = 2") == 1
-      expect db.execute("update log set credits_held = 4") fails error.Error { .. }
-      expect db.execute("update log set credits_pending = 2") == 1
-      expect db.execute("update log set credits_pending = 3") fails error.Error { .. }
-    }
+    _ = upload(sign_up("ann"), on_ring(deadlock))
+    expect change_rows("update log set credits_held = 3, credits_in_flight = 2") == 1
+    expect change_rows("update log set credits_held = 4") fails error.Error { .. }
+    expect change_rows("update log set credits_pending = 2") == 1
+    expect change_rows("update log set credits_pending = 3") fails error.Error { .. }
   })
-}
-
-// The database's complaint about a statement that no route sends.
-fn refusal_of(statement: sql.Statement) -> Text {
-  with db.Pool = db.new_pool(), db.Db = test_db.of_scene() {
-    _ = db.execute(statement) catch e { return "{e}" }
-  }
-
-  "accepted"
 }
 
 test "the database refuses a log that's out of step with its findings" {
   with_server(() => {
     ann = sign_up("ann")
-    _ = upload(ann, deadlock, "flagged")
-    _ = upload(ann, "", "clean")
+    _ = upload(ann, on_ring(deadlock, "flagged"))
+    _ = upload(ann, on_ring("", "clean"))
     for complaint in [
       refusal_of("update log set finding_count = 0"),
       refusal_of("delete from finding where kind = 'cycle'"),
@@ -224,9 +233,13 @@ test "the database refuses a log that's out of step with its findings" {
     }
 
     expect column(ann.get("/logs?flagged=true"), "revision") == ["flagged"]
-    expect refusal_of("delete from log") == "accepted"
+    expect change_rows("delete from log") == 2
   })
 }
+
+// The migrations up to "create_reviewer", which made the tables before they had a tally of
+// findings, times or pending credits.
+const early_migrations: List<db.Step> = database.Migrations.steps[..6]
 
 test "a log from before the tally is held to its findings too" {
   old_rows: [Sql] = [
@@ -240,10 +253,9 @@ test "a log from before the tally is held to its findings too" {
     "insert into finding select id, 0, 'leak', array['a'], 1, 1, '' from log",
   ]
 
-  test_db.run(main, database.Migrations.steps[..6], inserts: old_rows, () => {
+  with_server(migrations: early_migrations, old_rows: old_rows, () => {
     expect refusal_of("delete from finding").contains("log_has_its_findings")
-    expect refusal_of("with gone as (delete from finding) update log set finding_count = 0")
-      == "accepted"
+    expect change_rows("with gone as (delete from finding) update log set finding_count = 0") == 1
   })
 }
 
@@ -259,10 +271,10 @@ test "a log from before times keeps its leak, and has nothing pending" {
     "insert into finding select id, 0, 'leak', array['a'], 1, 1, 'Lost.' from log",
   ]
 
-  test_db.run(main, database.Migrations.steps[..6], inserts: old_rows, () => {
+  with_server(migrations: early_migrations, old_rows: old_rows, () => {
     ann = sign_up("ann")
-    expect refusal_of("update log set owner_id = (select id from st_member where name = 'ann')")
-      == "accepted"
+    expect change_rows("update log set owner_id = (select id from st_member where name = 'ann')")
+      == 1
     expect ann.get("/logs/1").json_at("credits") == `{"total":4,"held":3,"in_flight":1,"pending":0}`
     expect ann.get("/logs/1/findings").json_at("items")
       == `[{"kind":"leak","channels":["a"],"event":1,"count":1,"detail":"Lost."}]`
@@ -280,9 +292,9 @@ fn column(reply: Reply, field: Str, list: Str = "items") -> List<Text> {
 test "logs are listed newest first, by design or by whether they're flagged" {
   with_server(() => {
     ann = sign_up("ann")
-    _ = upload(ann, deadlock, "r1")
-    _ = upload(ann, "a send, a return", "r2")
-    _ = upload(ann, "a send", "m1", design: "mesh")
+    _ = upload(ann, on_ring(deadlock, "r1"))
+    _ = upload(ann, on_ring("a send, a return", "r2"))
+    _ = upload(ann, on_ring("a send", "m1", design: "mesh"))
     expect column(ann.get("/logs"), "revision") == ["m1", "r2", "r1"]
     expect column(ann.get("/logs?flagged=true"), "revision") == ["m1", "r1"]
     expect column(ann.get("/logs?flagged=false"), "revision") == ["r2"]
@@ -293,8 +305,8 @@ test "logs are listed newest first, by design or by whether they're flagged" {
 test "a log's findings are paged in the order of their events" {
   with_server(() => {
     ann = sign_up("ann")
-    path = "/logs/{upload(ann, deadlock).int_at("id")}/findings"
-    _ = upload(ann, "a return", "r2")
+    path = "/logs/{upload(ann, on_ring(deadlock)).int_at("id")}/findings"
+    _ = upload(ann, on_ring("a return", "r2"))
 
     first = ann.get("{path}?limit=3")
     expect column(first, "channels.0") == ["a", "b", "c"]
@@ -319,11 +331,11 @@ test "a log outlasts a restart, and reads back as it was sent" {
 test "deleting a log takes its findings and its source, and frees its revision" {
   with_server(() => {
     ann = sign_up("ann")
-    id = upload(ann, deadlock).int_at("id")
+    id = upload(ann, on_ring(deadlock)).int_at("id")
     expect ann.delete("/logs/{id}").status() == 204
     for part in ["", "/findings", "/source"] { expect ann.get("/logs/{id}{part}").status() == 404 }
     expect test_db.rows("select log_id from finding union select log_id from log_source").is_empty()
-    expect upload(ann, deadlock).status() == 201
+    expect upload(ann, on_ring(deadlock)).status() == 201
   })
 }
 
@@ -331,8 +343,8 @@ test "an upload that's retried is saved whole and once, whatever fails" {
   set_time_limit(15m)
   with_server(() => {
     ann = sign_up("ann").with_header("idempotency-key", "k")
-    _ = simulate(() => upload(ann, deadlock))
-    expect becomes_true(2m, () => upload(ann, deadlock).end is :status(201))
+    _ = simulate(() => upload(ann, on_ring(deadlock)))
+    expect becomes_true(2m, () => upload(ann, on_ring(deadlock)).end is :status(201))
 
     listed = ann.get("/logs")
     expect listed.int_at("items.size") == 1
@@ -345,12 +357,12 @@ test "an upload that's retried is saved whole and once, whatever fails" {
 test "a log is compared with its design's previous revision, or with the one that's named" {
   with_server(() => {
     ann = sign_up("ann")
-    first = upload(ann, deadlock, "r9").int_at("id")
-    _ = upload(ann, "b send", "r10")
-    _ = upload(ann, "", "other", design: "mesh")
-    _ = upload(sign_up("bo"), "", "bo's")
-    path = "/logs/{upload(ann, "a send, b return", "r11").int_at("id")}/comparison"
-    _ = upload(ann, "", "r12")
+    first = upload(ann, on_ring(deadlock, "r9")).int_at("id")
+    _ = upload(ann, on_ring("b send", "r10"))
+    _ = upload(ann, on_ring("", "other", design: "mesh"))
+    _ = upload(sign_up("bo"), on_ring("", "bo's"))
+    path = "/logs/{upload(ann, on_ring("a send, b return", "r11")).int_at("id")}/comparison"
+    _ = upload(ann, on_ring("", "r12"))
 
     previous = ann.get(path)
     expect previous.text_at("base.revision") == "r10" and previous.text_at("log.revision") == "r11"
@@ -380,8 +392,8 @@ test "findings are exported as CSV" {
   with_server(() => {
     ann = sign_up("ann")
     header = "design,revision,kind,channels,event,count,detail,time"
-    expect exported_lines(ann, upload(ann, "", "clean")) == [header]
-    expect exported_lines(ann, upload(ann, deadlock)) == [
+    expect exported_lines(ann, upload(ann, on_ring("", "clean"))) == [header]
+    expect exported_lines(ann, upload(ann, on_ring(deadlock))) == [
       header,
       "ring,r1,leak,a,1,1,1 of 1 credit never came back.,",
       "ring,r1,leak,b,2,1,1 of 1 credit never came back.,",
@@ -389,18 +401,19 @@ test "findings are exported as CSV" {
       `ring,r1,cycle,a > b > c,6,,"Each channel starves for the credits of the next, and the last for the first's.",`,
     ]
 
-    expect exported_lines(ann, upload(ann, "a send @0, b send @999999999999999", "timed")) == [
-      header,
-      "ring,timed,leak,a,1,1,1 of 1 credit never came back.,0",
-      "ring,timed,leak,b,2,1,1 of 1 credit never came back.,999999999999999",
-    ]
+    expect exported_lines(ann, upload(ann, on_ring("a send @0, b send @999999999999999", "timed")))
+      == [
+        header,
+        "ring,timed,leak,a,1,1,1 of 1 credit never came back.,0",
+        "ring,timed,leak,b,2,1,1 of 1 credit never came back.,999999999999999",
+      ]
   })
 }
 
 test "a spreadsheet can't run a name in an export, or take it for a number" {
   with_server(() => {
     ann = sign_up("ann")
-    uploaded = upload(ann, "a send", "1.10", design: "=1+1")
+    uploaded = upload(ann, on_ring("a send", "1.10", design: "=1+1"))
     expect exported_lines(ann, uploaded)[1].starts_with(`"'=1+1","'1.10","leak"`)
   })
 }
@@ -408,7 +421,7 @@ test "a spreadsheet can't run a name in an export, or take it for a number" {
 test "a cycle of two channels isn't exported as one of three" {
   with_server(() => {
     ann = sign_up("ann")
-    uploaded = ann.post("/logs", json.encode(deadlock_of(["a > b", "c"])))
+    uploaded = upload(ann, deadlock_of(["a > b", "c"]))
     expect csv.rows(exported_lines(ann, uploaded)[3], ',')[0][3] == `"a > b" > c`
   })
 }
@@ -421,11 +434,9 @@ fn on_one(events: Str, revision: Str = "r1", deadline: Time? = none, end: Time? 
   Trace { ..on_ring(events, revision, design: "d"), channels, deadline, end }
 }
 
-fn post_log(client: TestClient, trace: Trace) -> Reply { client.post("/logs", json.encode(trace)) }
-
 // Uploads the log, and reads back its findings and then its number of pending credits.
 fn audited(client: TestClient, trace: Trace) -> List<Text> {
-  id = post_log(client, trace).int_at("id")
+  id = upload(client, trace).int_at("id")
   paged_findings(client, id).map(finding => in_brief(finding))
     + ["pending {client.get("/logs/{id}").int_at("credits.pending")}"]
 }
@@ -469,7 +480,7 @@ test "a channel's late returns are one finding, which is filtered and exported" 
     events = "a send @0, b send @0, b return @2, b send @2, b return @5, a return @10, b send @10, b return @14"
     var trace = on_one(events, deadline: 10)
     trace.channels.push(Declared { name: "b", from: "n1", to: "n2", buffer: 4, deadline: 2 })
-    uploaded = post_log(ann, trace)
+    uploaded = upload(ann, trace)
     expect ann.get("/logs/1/findings?kind=late").json_at("items")
       == `[{"kind":"late","channels":["b"],"event":5,"time":5,"count":2,"detail":"2 credits came back after the deadline."}]`
     expect ann.get("/logs/1/findings?kind=leak").int_at("items.size") == 0
@@ -484,7 +495,7 @@ test "flits need no times" {
   with_server(() => {
     ann = sign_up("ann")
     uploaded =
-      post_log(ann, on_one("a send #p, a send #q, a send #p, a return #p, a return #x 2, a return"))
+      upload(ann, on_one("a send #p, a send #q, a send #p, a return #p, a return #x 2, a return"))
     expect uploaded.int_at("credits.pending") == 0
     expect not ann.get("/logs/1/findings").body.contains(`"time"`)
     expect exported_lines(ann, uploaded)[1..] == [
@@ -519,7 +530,7 @@ test "a log with a bad end or deadline is turned away, and nothing is saved" {
       on_one("a send", end: 3),
       on_one("a send @5", end: 4),
     ] {
-      expect post_log(ann, trace).status() == 400
+      expect upload(ann, trace).status() == 400
     }
 
     var good = on_one("", deadline: 777, end: 888)
@@ -704,7 +715,7 @@ data FindingPage is json.Json { items: List<Finding>, next: Text? }
 // Uploads the log, and expects to be given back just what `audit` reports.
 fn upload_and_read_back(client: TestClient, trace: Trace) -> Int {
   report = audit.audit(trace)
-  saved = client.post("/logs", json.encode(trace))
+  saved = upload(client, trace)
   expect saved.int_at("event_count") == trace.events.size
   expect saved.int_at("finding_count") == report.findings.size
   expect saved.json_at("credits") == json.encode(report.credits)
@@ -770,8 +781,8 @@ fn read_statuses(client: TestClient, id: Int) -> List<Int> {
 test "a reviewer reads just the log that's shared, for as long as it is" {
   with_server(() => {
     (ann, bo, cy) = (sign_up("ann"), sign_up("bo"), sign_up("cy"))
-    private = upload(ann, deadlock, "r1").int_at("id")
-    id = upload(ann, deadlock, "r2").int_at("id")
+    private = upload(ann, on_ring(deadlock, "r1")).int_at("id")
+    id = upload(ann, on_ring(deadlock, "r2")).int_at("id")
     expect read_statuses(bo, id) == [404]
 
     expect share(ann, id, "Bo") == 204 and share(ann, id, "bo") == 204
@@ -790,7 +801,7 @@ test "a reviewer reads just the log that's shared, for as long as it is" {
 test "a reviewer may leave, but changes nothing else" {
   with_server(() => {
     (ann, bo, cy) = (sign_up("ann"), sign_up("bo"), sign_up("cy"))
-    id = upload(ann, deadlock).int_at("id")
+    id = upload(ann, on_ring(deadlock)).int_at("id")
     expect share(bo, id, "bo") == 404 and share(ann, id, "nobody") == 404
     expect share(ann, id, "bo") == 204
     expect share(bo, id, "cy") == 403 and read_statuses(cy, id) == [404]
@@ -806,7 +817,7 @@ test "a reviewer may leave, but changes nothing else" {
 test "a reviewer can't find the other reviewers by trying to add them" {
   with_server(() => {
     (ann, bo, _, _) = (sign_up("ann"), sign_up("bo"), sign_up("cy"), sign_up("di"))
-    id = upload(ann, deadlock).int_at("id")
+    id = upload(ann, on_ring(deadlock)).int_at("id")
     expect share(ann, id, "bo") == 204 and share(ann, id, "cy") == 204
     expect ["bo", "cy", "di"].map(name => share(bo, id, name)) == [403, 403, 403]
   })
@@ -834,7 +845,7 @@ test "whoever can sign up can be made a reviewer, and be removed" (seed: u64) {
   names = List.filled_by(8, _ => odd_name(edit rng))
   with_server(() => {
     ann = sign_up("ann")
-    id = upload(ann, deadlock).int_at("id")
+    id = upload(ann, on_ring(deadlock)).int_at("id")
     for name in names {
       joined = anonymous().post("/signup", credentials(name))
       if joined.status() is 400 | 409 { continue }
@@ -847,7 +858,6 @@ test "whoever can sign up can be made a reviewer, and be removed" (seed: u64) {
   })
 }
 
-type Person = ann | bo | cy
 type Request = add(by: Person, whom: Person) | remove(by: Person, whom: Person) | delete(by: Person)
 type Requests = List<Request> where it.size <= 12
 
@@ -855,7 +865,7 @@ test "who may read and change a log agrees with a plain set of reviewers" (reque
   set_time_limit(5m)
   with_server(() => {
     clients = Person.all.map(person => sign_up(person.name))
-    var id = upload(clients[0], deadlock).int_at("id"), reviewers = Set<Person>()
+    var id = upload(clients[0], on_ring(deadlock)).int_at("id"), reviewers = Set<Person>()
     for request in requests {
       match request {
         :add(by, whom) => {
@@ -875,7 +885,7 @@ test "who may read and change a log agrees with a plain set of reviewers" (reque
 
           // The same revision, uploaded again, has none of the old one's reviewers.
           if by == :ann {
-            id = upload(clients[0], deadlock).int_at("id")
+            id = upload(clients[0], on_ring(deadlock)).int_at("id")
             reviewers.clear()
           }
         }
@@ -899,7 +909,7 @@ test "a log that's deleted as it's shared and read is seen whole or not at all" 
   set_time_limit(5m)
   with_server(() => {
     (ann, bo) = (sign_up("ann"), sign_up("bo"))
-    id = upload(ann, deadlock).int_at("id")
+    id = upload(ann, on_ring(deadlock)).int_at("id")
     whole = ann.get("/logs/{id}/findings.csv").body
     simulate(only: [], () => {
       _ = tasks.map_index(3, task => match task {
@@ -921,7 +931,7 @@ test "sharing a log as it's deleted gets 204 or 404, whenever the delete comes" 
   with_server(() => {
     (ann, _) = (sign_up("ann"), sign_up("bo"))
     for delay_ms in -30..30 {
-      id = upload(ann, deadlock).int_at("id")
+      id = upload(ann, on_ring(deadlock)).int_at("id")
       _ = tasks.map_index(2, task => if task == 0 {
         wait(Duration.from_ms(max(-delay_ms, 0)))
         expect share(ann, id, "bo") is 204 | 404
@@ -938,9 +948,9 @@ test "sharing a log as it's deleted gets 204 or 404, whenever the delete comes" 
 test "another designer's design of the same name isn't an earlier revision" {
   with_server(() => {
     (ann, bo) = (sign_up("ann"), sign_up("bo"))
-    _ = upload(ann, deadlock, "r1")
-    expect share(bo, upload(bo, "", "bo's").int_at("id"), "ann") == 204
-    id = upload(ann, deadlock, "r2").int_at("id")
+    _ = upload(ann, on_ring(deadlock, "r1"))
+    expect share(bo, upload(bo, on_ring("", "bo's")).int_at("id"), "ann") == 204
+    id = upload(ann, on_ring(deadlock, "r2")).int_at("id")
     expect ann.get("/logs/{id}/comparison").text_at("base.revision") == "r1"
     expect column(ann.get("/logs?limit=2"), "owner") == ["ann", "bo"]
     expect column(ann.get("/logs?after={ann.get("/logs?limit=2").text_at("next")}"), "revision")
@@ -954,7 +964,7 @@ test "another designer's design of the same name isn't an earlier revision" {
 fn ann_with_three_revisions() -> TestClient {
   ann = sign_up("ann")
   for (revision, events) in [("r1", ""), ("r2", "a send"), ("r3", "a send")] {
-    expect post_log(ann, on_one(events, revision)).status() == 201
+    expect upload(ann, on_one(events, revision)).status() == 201
   }
 
   ann
@@ -1103,32 +1113,28 @@ test "no route of a log succeeds with a parameter ignored" {
 
 // ## Idempotency keys
 
-fn with_key_quota(keys: Int, scene: fn()) {
-  test_db.run(main, database.Migrations.steps, settings: ["QUOTA_KEYS={keys}"], scene)
-}
-
 fn saved_keys() -> Int { test_db.rows("select 1 from acted_once").size }
 
 test "sharing a log again and again can't fill the database with keys" {
-  with_key_quota(3, () => {
+  with_server(settings: ["QUOTA_KEYS=3"], () => {
     (ann, bo) = (sign_up("ann"), sign_up("bo"))
-    id = upload(ann, deadlock).int_at("id")
+    id = upload(ann, on_ring(deadlock)).int_at("id")
     statuses = List.filled_by(5, at => share(ann.with_header("idempotency-key", "k{at}"), id, "bo"))
     expect statuses == [204, 204, 204, 429, 429] and saved_keys() == 3
 
     // That holds up no other write, and no other account or day.
     expect share(ann, id, "bo") == 204
-    expect upload(bo.with_header("idempotency-key", "k"), "").status() == 201
+    expect upload(bo.with_header("idempotency-key", "k"), on_ring("")).status() == 201
     wait(25h)
     expect share(ann.with_header("idempotency-key", "k5"), id, "bo") == 204
   })
 }
 
 test "a write that's refused for its query uses no key" {
-  with_key_quota(1, () => {
-    (ann, log) = (sign_up("ann").with_header("idempotency-key", "k"), json.encode(on_one("")))
-    expect ann.post("/logs?x=1", log).status() == 400
-    expect ann.post("/logs", log).status() == 201
+  with_server(settings: ["QUOTA_KEYS=1"], () => {
+    (ann, log) = (sign_up("ann").with_header("idempotency-key", "k"), on_one(""))
+    expect ann.post("/logs?x=1", json.encode(log)).status() == 400
+    expect upload(ann, log).status() == 201
   })
 }
 
@@ -1136,26 +1142,26 @@ test "a key that's sent twice at once saves one log, and can't be used for anoth
   with_server(() => {
     ann = sign_up("ann").with_header("idempotency-key", "k")
     expect ann.post("/logs", "[]").status() == 400
-    replies = tasks.map_index(3, _ => upload(ann, deadlock))
+    replies = tasks.map_index(3, _ => upload(ann, on_ring(deadlock)))
     expect replies.all(reply => reply.status() == 201 and reply.body == replies[0].body)
 
-    expect upload(ann, deadlock, "r2").text_at("code") == "key_reused"
+    expect upload(ann, on_ring(deadlock, "r2")).text_at("code") == "key_reused"
     expect ann.post("/logs", "[]").text_at("code") == "key_reused"
     expect column(ann.get("/logs"), "revision") == ["r1"]
   })
 }
 
 test "a repeat gets the first reply until its log is deleted, and counts toward the quota" {
-  with_key_quota(3, () => {
+  with_server(settings: ["QUOTA_KEYS=3"], () => {
     ann = sign_up("ann")
     keyed = ann.with_header("idempotency-key", "k1")
-    (first, again) = (upload(keyed, deadlock), upload(keyed, deadlock))
+    (first, again) = (upload(keyed, on_ring(deadlock)), upload(keyed, on_ring(deadlock)))
     expect first.status() == 201 and again.status() == 201 and again.body == first.body
 
     expect ann.delete("/logs/{first.int_at("id")}").status() == 204
-    deleted = upload(keyed, deadlock)
+    deleted = upload(keyed, on_ring(deadlock))
     expect deleted.status() == 409 and deleted.text_at("code") == "already_done"
-    expect upload(keyed, deadlock).status() == 429
+    expect upload(keyed, on_ring(deadlock)).status() == 429
     expect test_db.rows("select id from log").is_empty()
   })
 }
@@ -1163,7 +1169,7 @@ test "a repeat gets the first reply until its log is deleted, and counts toward 
 // Only a large body is let in before it's read.
 test "an upload counts once toward the quota of keys, whatever its size" {
   log = json.encode(on_one("")).pad_end(each(0, 100_000))
-  with_key_quota(2, () => {
+  with_server(settings: ["QUOTA_KEYS=2"], () => {
     ann = sign_up("ann")
     statuses = List.filled_by(3, at => {
       ann.with_header("idempotency-key", "k{at}").post("/logs", log.replace("r1", "r{at}")).status()
@@ -1177,15 +1183,15 @@ type Write = upload_log | add_reviewer | remove_reviewer | delete_log
 type Writes = List<Write> where it.size <= 4
 
 test "no mix of writes stores more keys than an account's quota" (first: Write, rest: Writes) {
-  with_key_quota(2, () => {
+  with_server(settings: ["QUOTA_KEYS=2"], () => {
     (ann, _) = (sign_up("ann"), sign_up("bo"))
     for at, write in [first, first, first] + rest {
-      id = upload(ann, "", "r{at}").int_at("id")
+      id = upload(ann, on_ring("", "r{at}")).int_at("id")
       expect share(ann, id, "bo") == 204
 
       keyed = ann.with_header("idempotency-key", "k{at}")
       status = match write {
-        :upload_log => Int(upload(keyed, "", "keyed {at}").status())
+        :upload_log => Int(upload(keyed, on_ring("", "keyed {at}")).status())
         :add_reviewer => share(keyed, id, "bo")
         :remove_reviewer => Int(keyed.delete("/logs/{id}/reviewers/bo").status())
         :delete_log => Int(keyed.delete("/logs/{id}").status())
@@ -1244,11 +1250,11 @@ test "the health check passes just when a designer can be served" (states: Datab
 }
 
 test "the health check passes while uploads wait for the database's connections" {
-  test_db.run(main, database.Migrations.steps, settings: ["SQL_POOL=4"], () => {
+  with_server(settings: ["SQL_POOL=4"], () => {
     ann = sign_up("ann")
     scenarios.set_peer("sql", :slow(100ms))
     _ = tasks.map_index(21, at => if at < 20 {
-      expect upload(ann, deadlock, "r{at}").status() == 201
+      expect upload(ann, on_ring(deadlock, "r{at}")).status() == 201
     } else {
       for _ in 0..10 {
         wait(1s)
@@ -1265,8 +1271,8 @@ fn set_up_designer(name: Str) -> Customer {
   events = "a send 0 #p @1, a wait b @2, a return 1 #p *1 @5, a send @6"
   var timed = Trace { ..on_ring(events, "{name} 1", design: name), deadline: 2, end: 9 }
   timed.channels[0].deadline = 1
-  base = designer.post("/logs", json.encode(timed)).int_at("id")
-  id = upload(designer, deadlock, "{name} 2", design: name).int_at("id")
+  base = upload(designer, timed).int_at("id")
+  id = upload(designer, on_ring(deadlock, "{name} 2", design: name)).int_at("id")
   _ = designer.get("/logs/{id}/comparison?base={base}")
   for reviewer in ["{name}_first", "{name}_second", "{name}_third"] {
     _ = sign_up(reviewer)
@@ -1286,7 +1292,7 @@ fn set_up_designer(name: Str) -> Customer {
 // This finds each route by itself, and fails if one designer can see or change another's data.
 test "each route keeps designers apart" {
   set_time_limit(5m)
-  access_test.run(with_server, set_up_designer, [
+  access_test.run(scene => with_server(scene), set_up_designer, [
     // An owner may name any account as a reviewer of their own log.
     :shared_input("POST /logs/:id/reviewers", "name"),
     :shared_input("DELETE /logs/:id/reviewers/:name", "name"),
@@ -1298,14 +1304,14 @@ test "each route keeps designers apart" {
 test "nothing but the next id tells an outsider that a private log exists" {
   set_time_limit(15m)
   two_worlds.run(
-    with_server,
+    scene => with_server(scene),
     worlds => {
       (ann, bo) = (sign_up("ann"), sign_up("bo"))
-      _ = upload(bo, "a send", "r1")
+      _ = upload(bo, on_ring("a send", "r1"))
       _ = worlds.secretly(
         owner: ann,
         outsiders: [bo, anonymous()],
-        () => upload(ann, deadlock, "r1"),
+        () => upload(ann, on_ring(deadlock, "r1")),
       )
       worlds.also_get(["/logs?flagged=true", "/logs?design=ring", "/logs?limit=1"])
     },
@@ -1318,17 +1324,17 @@ test "nothing but the next id tells an outsider that a private log exists" {
 test "no reply tells a reviewer what's in a log that wasn't shared" {
   set_time_limit(15m)
   two_worlds.run(
-    scene => test_db.run(main, database.Migrations.steps, settings: ["QUOTA_BYTES=1200"], scene),
+    scene => with_server(settings: ["QUOTA_BYTES=1200"], scene),
     worlds => {
       (ann, bo) = (sign_up("ann"), sign_up("bo"))
       _ = worlds.secretly_either(
         owner: ann,
         outsiders: [bo],
-        () => upload(ann, deadlock, "r1"),
-        () => upload(ann, "", "m1", design: "mesh"),
+        () => upload(ann, on_ring(deadlock, "r1")),
+        () => upload(ann, on_ring("", "m1", design: "mesh")),
       )
-      expect share(ann, upload(ann, "a send", "r2").int_at("id"), "bo") == 204
-      expect upload(bo, "", "r1").status() == 201
+      expect share(ann, upload(ann, on_ring("a send", "r2")).int_at("id"), "bo") == 204
+      expect upload(bo, on_ring("", "r1")).status() == 201
       worlds.also_get(["/logs?flagged=true", "/logs?design=mesh", "/logs?limit=1"])
     },
   )
