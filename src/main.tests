@@ -5,17 +5,19 @@ import json
 import keys { FakeKeys }
 import random
 import sql
-import tasks
 import server/access_test { Customer }
 import server/db { Schema }
 import server/scenarios { Reply, TestClient, anonymous, as_user, becomes_true, kill, start, wait }
 import server/test_db
 import server/two_worlds
-import ./audit { Finding }
-import ./channel { Time }
+import ./audit
+import ./clients {
+  Person, ann_with_three_revisions, column, credentials, exported_lines, paged_findings, share,
+  sign_up, upload,
+}
 import ./comparison
 import ./model { random_log }
-import ./samples { deadlock, deadlock_of, in_brief, on_ring }
+import ./samples { deadlock, deadlock_of, in_brief, on_one, on_ring }
 import ./trace { Declared, Trace }
 
 with scenarios
@@ -25,7 +27,7 @@ with Keys, KeyChecks = FakeKeys.with_keys([("DATABASE_URL", "".bytes)])
 
 // The database starts with `migrations` applied and then `old_rows` added, and the server runs any
 // later migrations itself.
-fn with_server(
+pub fn with_server(
   settings: [Str] = [],
   migrations: [db.Step] = database.Migrations.steps,
   old_rows: [Sql] = [],
@@ -34,38 +36,7 @@ fn with_server(
   test_db.run(main, migrations, settings: settings, inserts: old_rows, scene)
 }
 
-fn credentials(name: Str, password: Str = "correct horse") -> Text {
-  json.object().put("name", name).put("password", password).finish()
-}
-
-test "a name can be signed up only once" {
-  with_server(() => {
-    expect anonymous().post("/signup", credentials("ann")).text_at("name") == "ann"
-    expect anonymous().post("/signup", credentials("Ann")).status() == 409
-    expect anonymous().post("/signup", credentials("bo", "short")).status() == 400
-  })
-}
-
-fn sign_up(name: Str) -> TestClient {
-  as_user(name).with_login(anonymous().post("/signup", credentials(name)))
-}
-
-test "logging in takes the password, and logging out ends just that session" {
-  with_server(() => {
-    first = sign_up("ann")
-    expect anonymous().post("/login", credentials("ann", "wrong horse")).status() == 401
-
-    second = as_user("ann").with_login(anonymous().post("/login", credentials("ann")))
-    expect second.post("/logout", "").status() == 204
-    expect second.post("/logout", "").status() == 401
-    expect first.post("/logout", "").status() == 204
-  })
-}
-
 // ## Uploads
-
-// A test only posts to /logs itself if it needs JSON that no Trace is written as.
-fn upload(client: TestClient, trace: Trace) -> Reply { client.post("/logs", json.encode(trace)) }
 
 test "an upload is audited" {
   with_server(() => {
@@ -135,7 +106,6 @@ test "the time that a log takes to arrive doesn't count against its turn" {
   })
 }
 
-type Person = ann | bo | cy
 type Uploaders = List<Person> where it.size <= 8
 
 // A save that's run again is quick here, but with large logs that piles up until some fail. It
@@ -284,11 +254,6 @@ test "a log from before times keeps its leak, and has nothing pending" {
 
 // ## Reviewing
 
-// One field of each item in a reply's list.
-fn column(reply: Reply, field: Str, list: Str = "items") -> List<Text> {
-  List.filled_by(reply.int_at("{list}.size"), at => reply.text_at("{list}.{at}.{field}"))
-}
-
 test "logs are listed newest first, by design or by whether they're flagged" {
   with_server(() => {
     ann = sign_up("ann")
@@ -382,12 +347,6 @@ test "a log is compared with its design's previous revision, or with the one tha
 
 // ## Exporting
 
-fn exported_lines(client: TestClient, uploaded: Reply) -> List<Text> {
-  reply = client.get("/logs/{uploaded.int_at("id")}/findings.csv")
-  expect reply.header("content-type") == "text/csv; charset=utf-8"
-  reply.body.trim_prefix("\u{feff}").lines().map(line => copy line)
-}
-
 test "findings are exported as CSV" {
   with_server(() => {
     ann = sign_up("ann")
@@ -427,12 +386,6 @@ test "a cycle of two channels isn't exported as one of three" {
 }
 
 // ## Lost, late and pending credits
-
-// A log whose one channel, a, has a buffer of 4.
-fn on_one(events: Str, revision: Str = "r1", deadline: Time? = none, end: Time? = none) -> Trace {
-  channels: List<Declared> = [Declared { name: "a", from: "n0", to: "n1", buffer: 4 }]
-  Trace { ..on_ring(events, revision, design: "d"), channels, deadline, end }
-}
 
 // Uploads the log, and reads back its findings and then its number of pending credits.
 fn audited(client: TestClient, trace: Trace) -> List<Text> {
@@ -701,17 +654,6 @@ test "no error states a range that isn't its field's own" (drawn: Int) {
 
 // ## From the proved report to the reply
 
-fn paged_findings(client: TestClient, id: Int) -> List<Finding> {
-  var found = List<Finding>(), query = ""
-  loop {
-    page = json.decode<FindingPage>(client.get("/logs/{id}/findings?limit=7{query}").body)
-    found.append(page.items)
-    query = "&after={page.next else return found}"
-  }
-}
-
-data FindingPage is json.Json { items: List<Finding>, next: Text? }
-
 // Uploads the log, and expects to be given back just what `audit` reports.
 fn upload_and_read_back(client: TestClient, trace: Trace) -> Int {
   report = audit.audit(trace)
@@ -768,10 +710,6 @@ test "names that mean something in a SQL array, or differ only slightly, are kep
 
 // ## Sharing
 
-fn share(owner: TestClient, id: Int, name: Str) -> Int {
-  owner.post("/logs/{id}/reviewers", json.object().put("name", name).finish()).status()
-}
-
 // The status of each way to read a log, without repeats.
 fn read_statuses(client: TestClient, id: Int) -> List<Int> {
   parts = ["", "/findings", "/findings.csv", "/source", "/comparison?base={id}", "/reviewers"]
@@ -820,15 +758,6 @@ test "a reviewer can't find the other reviewers by trying to add them" {
     id = upload(ann, on_ring(deadlock)).int_at("id")
     expect share(ann, id, "bo") == 204 and share(ann, id, "cy") == 204
     expect ["bo", "cy", "di"].map(name => share(bo, id, name)) == [403, 403, 403]
-  })
-}
-
-// A log can't be shared with an address, since nothing shows that it's the account's own.
-test "an email address can't be signed up as a name" {
-  with_server(() => {
-    reply = anonymous().post("/signup", credentials("bo@example.com"))
-    expect reply.status() == 400 and reply.text_at("code") == "bad_name"
-    expect anonymous().post("/login", credentials("bo@example.com")).status() == 401
   })
 }
 
@@ -959,16 +888,6 @@ test "another designer's design of the same name isn't an earlier revision" {
 }
 
 // ## Queries
-
-// Ann's r1 is clean, and her r2 and r3 have the same leak. Their ids are 1 to 3.
-fn ann_with_three_revisions() -> TestClient {
-  ann = sign_up("ann")
-  for (revision, events) in [("r1", ""), ("r2", "a send"), ("r3", "a send")] {
-    expect upload(ann, on_one(events, revision)).status() == 201
-  }
-
-  ann
-}
 
 fn refuses_parameter(reply: Reply, name: Str) -> Bool {
   reply.status() == 400

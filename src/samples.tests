@@ -1,5 +1,6 @@
 // A short notation for the logs and findings in tests.
 import ./audit { Finding }
+import ./channel { Time }
 import ./trace { Declared, EventKind, Logged, Trace }
 
 // A ring of three channels with one credit each, a to b to c and back to a, and a spur of two
@@ -32,6 +33,17 @@ pub fn deadlock_of(names: [Text]) -> Trace {
 pub fn on_ring(events: Str, revision: Str = "r1", design: Str = "ring") -> Trace {
   logged = events.split(',').filter(event => not event.is_blank()).map(event => read_event(event))
   Trace { design, revision, channels: ring(), events: logged }
+}
+
+// A log whose one channel, a, has a buffer of 4.
+pub fn on_one(
+  events: Str,
+  revision: Str = "r1",
+  deadline: Time? = none,
+  end: Time? = none,
+) -> Trace {
+  channels: List<Declared> = [Declared { name: "a", from: "n0", to: "n1", buffer: 4 }]
+  Trace { ..on_ring(events, revision, design: "d"), channels, deadline, end }
 }
 
 fn read_event(text: Str) -> Logged {
