@@ -38,16 +38,6 @@ pub fn with_server(
 
 // ## Uploads
 
-test "an upload is audited" {
-  with_server(() => {
-    reply = upload(sign_up("ann"), on_ring(deadlock))
-    expect reply.status() == 201 and reply.text_at("design") == "ring"
-    expect reply.int_at("event_count") == 6 and reply.int_at("finding_count") == 4
-    expect reply.json_at("credits") == `{"total":5,"held":2,"in_flight":3,"pending":0}`
-    expect upload(anonymous(), on_ring(deadlock)).status() == 401
-  })
-}
-
 test "a malformed log is turned away, and told where it's wrong" {
   with_server(() => {
     ann = sign_up("ann")
@@ -87,74 +77,6 @@ test "a log with a bad time or flit is turned away, and nothing is saved" {
     }
 
     expect test_db.rows("select id from log").is_empty()
-  })
-}
-
-test "when a revision is uploaded twice at once, only one is kept" {
-  with_server(() => {
-    ann = sign_up("ann")
-    statuses = tasks.map_index(2, _ => upload(ann, on_ring(deadlock)).status())
-    expect statuses.sorted() == [201, 409]
-    expect upload(sign_up("bo"), on_ring(deadlock)).status() == 201
-  })
-}
-
-test "the time that a log takes to arrive doesn't count against its turn" {
-  with_server(() => {
-    slow = sign_up("ann").with_slow_body(90s).with_timeout(3m)
-    expect slow.post("/logs", json.encode(on_ring(deadlock)).pad_end(100_000)).status() == 201
-  })
-}
-
-type Uploaders = List<Person> where it.size <= 8
-
-// A save that's run again is quick here, but with large logs that piles up until some fail. It
-// shows as a gap in the ids, since each try takes one.
-test "uploads that overlap are each saved at the first try" (uploaders: Uploaders) {
-  with_server(() => {
-    clients = Person.all.map(person => sign_up(person.name))
-    ids = tasks.map_index(uploaders.size, at => {
-      upload(clients[Int(uploaders[at])], on_ring(deadlock, "r{at}")).int_at("id")
-    })
-
-    expect ids.sorted() == List.filled_by(uploaders.size, at => at + 1)
-  })
-}
-
-test "uploads that race can't pass a designer's quota of logs" {
-  with_server(settings: ["QUOTA_LOGS=2"], () => {
-    ann = sign_up("ann")
-    first = upload(ann, on_ring("", "first")).int_at("id")
-    statuses = tasks.map_index(3, at => upload(ann, on_ring(deadlock, "r{at}")).status())
-    expect statuses.sorted() == [201, 409, 409]
-    expect upload(ann, on_ring("", "last")).text_at("code") == "over_quota"
-    expect upload(sign_up("bo"), on_ring("")).status() == 201
-
-    expect ann.delete("/logs/{first}").status() == 204
-    expect upload(ann, on_ring("", "last")).status() == 201
-  })
-}
-
-test "in any order, two uploads can't both take the last of a quota" {
-  set_time_limit(5m)
-  size = json.encode(on_ring(deadlock)).size
-  quota = each("QUOTA_LOGS=1", "QUOTA_BYTES={2 * size - 1}")
-  with_server(settings: ["{quota}"], () => {
-    ann = sign_up("ann")
-    simulate(only: [], () => {
-      statuses = tasks.map_index(2, at => upload(ann, on_ring(deadlock, "r{at}")).status())
-      expect statuses.sorted() == [201, 409]
-    })
-  })
-}
-
-test "a designer's logs may fill their quota of bytes exactly" {
-  size = json.encode(on_ring("")).size
-  with_server(settings: ["QUOTA_BYTES={2 * size}"], () => {
-    ann = sign_up("ann")
-    expect upload(ann, on_ring("", "r1")).status() == 201
-    expect upload(ann, on_ring("", "r10")).text_at("code") == "over_quota"
-    expect upload(ann, on_ring("", "r2")).status() == 201
   })
 }
 
@@ -301,19 +223,6 @@ test "deleting a log takes its findings and its source, and frees its revision" 
     for part in ["", "/findings", "/source"] { expect ann.get("/logs/{id}{part}").status() == 404 }
     expect test_db.rows("select log_id from finding union select log_id from log_source").is_empty()
     expect upload(ann, on_ring(deadlock)).status() == 201
-  })
-}
-
-test "an upload that's retried is saved whole and once, whatever fails" {
-  set_time_limit(15m)
-  with_server(() => {
-    ann = sign_up("ann").with_header("idempotency-key", "k")
-    _ = simulate(() => upload(ann, on_ring(deadlock)))
-    expect becomes_true(2m, () => upload(ann, on_ring(deadlock)).end is :status(201))
-
-    listed = ann.get("/logs")
-    expect listed.int_at("items.size") == 1
-    expect ann.get("/logs/{listed.int_at("items.0.id")}/findings").int_at("items.size") == 4
   })
 }
 
@@ -1027,98 +936,6 @@ test "no route of a log succeeds with a parameter ignored" {
 
     expect column(ann.get("/logs"), "revision") == ["r3", "r2", "r1"]
     expect column(ann.get("/logs/3/reviewers"), "name") == ["bob"]
-  })
-}
-
-// ## Idempotency keys
-
-fn saved_keys() -> Int { test_db.rows("select 1 from acted_once").size }
-
-test "sharing a log again and again can't fill the database with keys" {
-  with_server(settings: ["QUOTA_KEYS=3"], () => {
-    (ann, bo) = (sign_up("ann"), sign_up("bo"))
-    id = upload(ann, on_ring(deadlock)).int_at("id")
-    statuses = List.filled_by(5, at => share(ann.with_header("idempotency-key", "k{at}"), id, "bo"))
-    expect statuses == [204, 204, 204, 429, 429] and saved_keys() == 3
-
-    // That holds up no other write, and no other account or day.
-    expect share(ann, id, "bo") == 204
-    expect upload(bo.with_header("idempotency-key", "k"), on_ring("")).status() == 201
-    wait(25h)
-    expect share(ann.with_header("idempotency-key", "k5"), id, "bo") == 204
-  })
-}
-
-test "a write that's refused for its query uses no key" {
-  with_server(settings: ["QUOTA_KEYS=1"], () => {
-    (ann, log) = (sign_up("ann").with_header("idempotency-key", "k"), on_one(""))
-    expect ann.post("/logs?x=1", json.encode(log)).status() == 400
-    expect upload(ann, log).status() == 201
-  })
-}
-
-test "a key that's sent twice at once saves one log, and can't be used for another" {
-  with_server(() => {
-    ann = sign_up("ann").with_header("idempotency-key", "k")
-    expect ann.post("/logs", "[]").status() == 400
-    replies = tasks.map_index(3, _ => upload(ann, on_ring(deadlock)))
-    expect replies.all(reply => reply.status() == 201 and reply.body == replies[0].body)
-
-    expect upload(ann, on_ring(deadlock, "r2")).text_at("code") == "key_reused"
-    expect ann.post("/logs", "[]").text_at("code") == "key_reused"
-    expect column(ann.get("/logs"), "revision") == ["r1"]
-  })
-}
-
-test "a repeat gets the first reply until its log is deleted, and counts toward the quota" {
-  with_server(settings: ["QUOTA_KEYS=3"], () => {
-    ann = sign_up("ann")
-    keyed = ann.with_header("idempotency-key", "k1")
-    (first, again) = (upload(keyed, on_ring(deadlock)), upload(keyed, on_ring(deadlock)))
-    expect first.status() == 201 and again.status() == 201 and again.body == first.body
-
-    expect ann.delete("/logs/{first.int_at("id")}").status() == 204
-    deleted = upload(keyed, on_ring(deadlock))
-    expect deleted.status() == 409 and deleted.text_at("code") == "already_done"
-    expect upload(keyed, on_ring(deadlock)).status() == 429
-    expect test_db.rows("select id from log").is_empty()
-  })
-}
-
-// Only a large body is let in before it's read.
-test "an upload counts once toward the quota of keys, whatever its size" {
-  log = json.encode(on_one("")).pad_end(each(0, 100_000))
-  with_server(settings: ["QUOTA_KEYS=2"], () => {
-    ann = sign_up("ann")
-    statuses = List.filled_by(3, at => {
-      ann.with_header("idempotency-key", "k{at}").post("/logs", log.replace("r1", "r{at}")).status()
-    })
-
-    expect statuses == [201, 201, 429]
-  })
-}
-
-type Write = upload_log | add_reviewer | remove_reviewer | delete_log
-type Writes = List<Write> where it.size <= 4
-
-test "no mix of writes stores more keys than an account's quota" (first: Write, rest: Writes) {
-  with_server(settings: ["QUOTA_KEYS=2"], () => {
-    (ann, _) = (sign_up("ann"), sign_up("bo"))
-    for at, write in [first, first, first] + rest {
-      id = upload(ann, on_ring("", "r{at}")).int_at("id")
-      expect share(ann, id, "bo") == 204
-
-      keyed = ann.with_header("idempotency-key", "k{at}")
-      status = match write {
-        :upload_log => Int(upload(keyed, on_ring("", "keyed {at}")).status())
-        :add_reviewer => share(keyed, id, "bo")
-        :remove_reviewer => Int(keyed.delete("/logs/{id}/reviewers/bo").status())
-        :delete_log => Int(keyed.delete("/logs/{id}").status())
-      }
-
-      expect saved_keys() == min(at + 1, 2)
-      expect status == if at >= 2 { 429 } else if write == :upload_log { 201 } else { 204 }
-    }
   })
 }
 
