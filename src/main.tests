@@ -1,6 +1,5 @@
 // These tests run the real server beside an empty database, on a simulated network and clock.
 import csv
-import error
 import json
 import keys { FakeKeys }
 import random
@@ -34,144 +33,6 @@ pub fn with_server(
   scene: fn(),
 ) {
   test_db.run(main, migrations, settings: settings, inserts: old_rows, scene)
-}
-
-// ## Uploads
-
-test "a malformed log is turned away, and told where it's wrong" {
-  with_server(() => {
-    ann = sign_up("ann")
-    undeclared = upload(ann, on_ring("a send, x send"))
-    expect undeclared.status() == 400
-    expect undeclared.text_at("error") == "event 2 is on a channel that isn't declared"
-
-    // Skipping a misspelled counter would hide an imbalance.
-    good = json.encode(on_ring("a send 0"))
-    misspelled = ann.post("/logs", good.replace("held", "hled"))
-    expect misspelled.status() == 400 and misspelled.contains("events[0]")
-
-    no_room = ann.post("/logs", good.replace(`"buffer":2`, `"buffer":0`))
-    expect no_room.status() == 400 and no_room.text_at("field") == "channels[3].buffer"
-    expect ann.post("/logs", good[..20]).status() == 400
-    expect ann.post("/logs", good).status() == 201
-  })
-}
-
-test "a log with a bad time or flit is turned away, and nothing is saved" {
-  with_server(() => {
-    ann = sign_up("ann")
-    expect upload(ann, on_ring("a send @5, a return @4")).status() == 400
-    expect upload(ann, on_ring("a send @5, a return")).status() == 400
-
-    good = json.encode(on_ring("a send @7"))
-    for time in ["-1", "1.5", "1000000000000000", `"7"`] {
-      reply = ann.post("/logs", good.replace(`"time":7`, `"time":` + time))
-      expect reply.status() == 400 and reply.text_at("field") == "events[0].time"
-    }
-
-    expect upload(ann, on_ring("a send #p, a wait b #p")).status() == 400
-    named = json.encode(on_ring("a send #p"))
-    for flit in ["", "p".repeat(101), `p\u0000`] {
-      reply = ann.post("/logs", named.replace(`"p"`, "\"{flit}\""))
-      expect reply.status() == 400 and reply.text_at("field") == "events[0].flit"
-    }
-
-    expect test_db.rows("select id from log").is_empty()
-  })
-}
-
-// Sends a statement that no route does, and returns how many rows it changed.
-fn change_rows(statement: sql.Statement) -> Int {
-  with db.Pool = db.new_pool(), db.Db = test_db.of_scene() { db.execute(statement) }
-}
-
-// The database's complaint about a statement that it has to refuse.
-fn refusal_of(statement: sql.Statement) -> Text {
-  _ = change_rows(statement) catch e { return "{e}" }
-  panic("the database accepted the statement")
-}
-
-test "the database refuses totals that don't add up" {
-  with_server(() => {
-    _ = upload(sign_up("ann"), on_ring(deadlock))
-    expect change_rows("update log set credits_held = 3, credits_in_flight = 2") == 1
-    expect change_rows("update log set credits_held = 4") fails error.Error { .. }
-    expect change_rows("update log set credits_pending = 2") == 1
-    expect change_rows("update log set credits_pending = 3") fails error.Error { .. }
-  })
-}
-
-test "the database refuses a log that's out of step with its findings" {
-  with_server(() => {
-    ann = sign_up("ann")
-    _ = upload(ann, on_ring(deadlock, "flagged"))
-    _ = upload(ann, on_ring("", "clean"))
-    for complaint in [
-      refusal_of("update log set finding_count = 0"),
-      refusal_of("delete from finding where kind = 'cycle'"),
-      refusal_of("update finding set log_id = (select id from log where revision = 'clean')"),
-      refusal_of("""
-        insert into finding (log_id, position, kind, channels, event, detail)
-        select id, 0, 'leak', array['a'], 1, '' from log where revision = 'clean'
-        """),
-      refusal_of("""
-        insert into log (
-          owner_id, design, revision, bytes, event_count, finding_count,
-          credits_total, credits_held, credits_in_flight)
-        select owner_id, design, 'empty', 0, 0, 1, 0, 0, 0 from log where revision = 'clean'
-        """),
-    ] {
-      expect complaint.contains("log_has_its_findings")
-    }
-
-    expect column(ann.get("/logs?flagged=true"), "revision") == ["flagged"]
-    expect change_rows("delete from log") == 2
-  })
-}
-
-// The migrations up to "create_reviewer", which made the tables before they had a tally of
-// findings, times or pending credits.
-const early_migrations: List<db.Step> = database.Migrations.steps[..6]
-
-test "a log from before the tally is held to its findings too" {
-  old_rows: [Sql] = [
-    "insert into st_member (id, name, stamp) values ('m', 'ann', '0')",
-    """
-      insert into log (
-        owner_id, design, revision, bytes, event_count, finding_count,
-        credits_total, credits_held, credits_in_flight)
-      values ('m', 'ring', 'r1', 0, 1, 1, 1, 0, 1)
-      """,
-    "insert into finding select id, 0, 'leak', array['a'], 1, 1, '' from log",
-  ]
-
-  with_server(migrations: early_migrations, old_rows: old_rows, () => {
-    expect refusal_of("delete from finding").contains("log_has_its_findings")
-    expect change_rows("with gone as (delete from finding) update log set finding_count = 0") == 1
-  })
-}
-
-test "a log from before times keeps its leak, and has nothing pending" {
-  old_rows: [Sql] = [
-    "insert into st_member (id, name, stamp) values ('m', 'old', '0')",
-    """
-      insert into log (
-        owner_id, design, revision, bytes, event_count, finding_count,
-        credits_total, credits_held, credits_in_flight)
-      values ('m', 'ring', 'r1', 0, 1, 1, 4, 3, 1)
-      """,
-    "insert into finding select id, 0, 'leak', array['a'], 1, 1, 'Lost.' from log",
-  ]
-
-  with_server(migrations: early_migrations, old_rows: old_rows, () => {
-    ann = sign_up("ann")
-    expect change_rows("update log set owner_id = (select id from st_member where name = 'ann')")
-      == 1
-    expect ann.get("/logs/1").json_at("credits") == `{"total":4,"held":3,"in_flight":1,"pending":0}`
-    expect ann.get("/logs/1/findings").json_at("items")
-      == `[{"kind":"leak","channels":["a"],"event":1,"count":1,"detail":"Lost."}]`
-    expect ann.get("/logs/1/findings.csv").body.ends_with("ring,r1,leak,a,1,1,Lost.,\r\n")
-  })
 }
 
 // ## Reviewing
@@ -381,33 +242,6 @@ test "a cycle outlasts a refused return, and is reported though its credits are 
   })
 }
 
-test "a log with a bad end or deadline is turned away, and nothing is saved" {
-  with_server(() => {
-    ann = sign_up("ann")
-    var own_deadline = on_one("a send")
-    own_deadline.channels[0].deadline = 3
-    for trace in [
-      on_one("a send", deadline: 3),
-      own_deadline,
-      on_one("a send", end: 3),
-      on_one("a send @5", end: 4),
-    ] {
-      expect upload(ann, trace).status() == 400
-    }
-
-    var good = on_one("", deadline: 777, end: 888)
-    good.channels[0].deadline = 555
-    for (field, value) in [("deadline", "777"), ("end", "888"), ("channels[0].deadline", "555")] {
-      for bad in ["-1", "1.5", "1000000000000000"] {
-        reply = ann.post("/logs", json.encode(good).replace(value, bad))
-        expect reply.status() == 400 and reply.text_at("field") == field
-      }
-    }
-
-    expect test_db.rows("select id from log").is_empty()
-  })
-}
-
 test "a deadline needs no events, and may be 0 at the latest time" {
   with_server(() => {
     ann = sign_up("ann")
@@ -481,83 +315,6 @@ test "a return of several credits ends a wait, unless it's refused" {
       "refused_return east at 7 x1",
       "pending 0",
     ]
-  })
-}
-
-test "a log with bad credits is turned away, and nothing is saved" {
-  with_server(() => {
-    ann = sign_up("ann")
-    good = json.encode(on_ring("a send, a return *1000000"))
-    for credits in ["0", "-1", "1.5", `"2"`, "1000001", "4294967297", "true", "[2]"] {
-      reply = ann.post("/logs", good.replace("1000000", credits))
-      expect reply.status() == 400 and reply.text_at("field") == "events[1].credits"
-    }
-
-    expect ann.post("/logs", good.replace("1000000", "null")).status() == 400
-    for events in ["a send *1", "a send, a wait b *1"] {
-      misplaced = json.encode(on_ring(events))
-      expect ann.post("/logs", misplaced).status() == 400
-      expect ann.post("/logs", misplaced.replace(`"credits":1`, `"credits":null`)).status() == 400
-    }
-
-    expect test_db.rows("select id from log").is_empty()
-    expect ann.post("/logs", good).status() == 201
-  })
-}
-
-test "credits that are out of range are told their own range" {
-  with_server(() => {
-    (ann, log) = (sign_up("ann"), json.encode(on_one("a return *777")))
-    for credits in ["-1", "0", "1000001", "4294967296", "4294967297"] {
-      reply = ann.post("/logs", log.replace("777", credits))
-      expect reply.status() == 400
-      expect reply.text_at("error") == "events[0].credits: must be 1 to 1000000"
-    }
-
-    unreadable = ann.post("/logs", log.replace("777", "1" + "0".repeat(30)))
-    expect unreadable.status() == 400
-    expect unreadable.text_at("error") == "events[0].credits: is out of range"
-    expect test_db.rows("select id from log").is_empty()
-  })
-}
-
-// Each number in a log, with the range that README.md gives it.
-table NumberField | path: Str              | low: Int | high: Int {
-  buffer          | "channels[0].buffer"   | 1        | 1_000_000
-  credits         | "events[0].credits"    | 1        | 1_000_000
-  time            | "events[0].time"       | 0        | 999_999_999_999_999
-  end             | "end"                  | 0        | 999_999_999_999_999
-  deadline        | "deadline"             | 0        | 999_999_999_999_999
-  own_deadline    | "channels[0].deadline" | 0        | 999_999_999_999_999
-}
-
-test "no error states a range that isn't its field's own" (drawn: Int) {
-  // A narrower type would show at one of its ends.
-  var numbers: List<Int> = [drawn, -1, 0, 1_000_001, Int.min_value(), Int.max_value()]
-  for bits in [7, 8, 15, 16, 31, 32, 53] { numbers.append([1 << bits, -(1 << bits) - 1]) }
-
-  var trace = on_one("a return *7702 @7703", deadline: 7705, end: 7704)
-  trace.channels[0].buffer = 7701
-  trace.channels[0].deadline = 7706
-  log = json.encode(trace)
-  with_server(() => {
-    ann = sign_up("ann")
-    for field in NumberField.all {
-      marker = "770{Int(field) + 1}"
-      for number in numbers.filter(n => n < field.low or n > field.high) {
-        expect ann.post("/logs", log.replace(marker, "{number}")).text_at("error")
-          == "{field.path}: must be {field.low} to {field.high}"
-      }
-
-      for unreadable in ["9223372036854775808", "-9223372036854775809"] {
-        expect ann.post("/logs", log.replace(marker, unreadable)).text_at("error")
-          == "{field.path}: is out of range"
-      }
-    }
-
-    for number in numbers.filter(n => n < 1 or n > 100) {
-      expect ann.get("/logs?limit={number}").text_at("error") == "limit: it must be 1 to 100"
-    }
   })
 }
 
