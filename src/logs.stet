@@ -91,6 +91,15 @@ fn list_findings(
   Page { items: page.items.map(row => row.finding), next: page.next }
 }
 
+// A route that takes all of a log's findings at once needs more than the usual time.
+pub const cpu_for_all_findings = 2s
+
+pub fn all_findings(caller: SignedIn<Text>, edit tx: Tx, log: AuditedLog) -> List<Finding> {
+  tx.all<Finding>(
+    "select * from {access.visible_findings(caller)} where log_id = {log.id} order by position"
+  )
+}
+
 fn download_source(caller: SignedIn<Text>, id: Int) -> http.Response {
   source = db.one<List<u8>>("select body from {access.visible_sources(caller)} where log_id = {id}")
   http.bytes(200, "application/json", error.found(source)).as_attachment("log-{id}.json")

@@ -14,10 +14,11 @@ import server/session { Sessions }
 import server/session_sql
 import ./accounts
 import ./database
+import ./exports
 import ./logs
 import ./queries
 import ./quota
-import ./reviews
+import ./revisions
 import ./sharing
 import ./uploads
 
@@ -25,7 +26,8 @@ fn add_routes(edit router: http.Router<Text>) {
   accounts.add_routes(edit router)
   uploads.add_routes(edit router)
   logs.add_routes(edit router)
-  reviews.add_routes(edit router)
+  revisions.add_routes(edit router)
+  exports.add_routes(edit router)
   sharing.add_routes(edit router)
   router.health("/healthz", can_reach_database)
 }

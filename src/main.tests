@@ -1,5 +1,4 @@
 // These tests run the real server beside an empty database, on a simulated network and clock.
-import csv
 import json
 import keys { FakeKeys }
 import random
@@ -9,10 +8,8 @@ import server/db { Schema }
 import server/scenarios { Reply, TestClient, anonymous, as_user, becomes_true, kill, start, wait }
 import server/test_db
 import server/two_worlds
-import ./clients {
-  Person, ann_with_three_revisions, column, credentials, exported_lines, share, sign_up, upload,
-}
-import ./samples { deadlock, deadlock_of, on_one, on_ring }
+import ./clients { Person, ann_with_three_revisions, column, credentials, share, sign_up, upload }
+import ./samples { deadlock, on_one, on_ring }
 import ./trace { Trace }
 
 with scenarios
@@ -80,74 +77,6 @@ test "deleting a log takes its findings and its source, and frees its revision" 
     for part in ["", "/findings", "/source"] { expect ann.get("/logs/{id}{part}").status() == 404 }
     expect test_db.rows("select log_id from finding union select log_id from log_source").is_empty()
     expect upload(ann, on_ring(deadlock)).status() == 201
-  })
-}
-
-// ## Comparing
-
-test "a log is compared with its design's previous revision, or with the one that's named" {
-  with_server(() => {
-    ann = sign_up("ann")
-    first = upload(ann, on_ring(deadlock, "r9")).int_at("id")
-    _ = upload(ann, on_ring("b send", "r10"))
-    _ = upload(ann, on_ring("", "other", design: "mesh"))
-    _ = upload(sign_up("bo"), on_ring("", "bo's"))
-    path = "/logs/{upload(ann, on_ring("a send, b return", "r11")).int_at("id")}/comparison"
-    _ = upload(ann, on_ring("", "r12"))
-
-    previous = ann.get(path)
-    expect previous.text_at("base.revision") == "r10" and previous.text_at("log.revision") == "r11"
-    expect column(previous, "kind", "findings.new") == ["leak", "refused_return"]
-    expect column(previous, "channels.0", "findings.gone") == ["b"]
-    expect previous.int_at("findings.remaining.size") == 0
-
-    named = ann.get("{path}?base={first}")
-    expect column(named, "kind", "findings.new") == ["refused_return"]
-    expect column(named, "kind", "findings.gone") == ["leak", "leak", "cycle"]
-    expect column(named, "after.channels.0", "findings.remaining") == ["a"]
-
-    expect ann.get("/logs/{first}/comparison").text_at("code") == "no_earlier_revision"
-    expect ann.get("{path}?base=999").status() == 404
-  })
-}
-
-// ## Exporting
-
-test "findings are exported as CSV" {
-  with_server(() => {
-    ann = sign_up("ann")
-    header = "design,revision,kind,channels,event,count,detail,time"
-    expect exported_lines(ann, upload(ann, on_ring("", "clean"))) == [header]
-    expect exported_lines(ann, upload(ann, on_ring(deadlock))) == [
-      header,
-      "ring,r1,leak,a,1,1,1 of 1 credit never came back.,",
-      "ring,r1,leak,b,2,1,1 of 1 credit never came back.,",
-      "ring,r1,leak,c,3,1,1 of 1 credit never came back.,",
-      `ring,r1,cycle,a > b > c,6,,"Each channel starves for the credits of the next, and the last for the first's.",`,
-    ]
-
-    expect exported_lines(ann, upload(ann, on_ring("a send @0, b send @999999999999999", "timed")))
-      == [
-        header,
-        "ring,timed,leak,a,1,1,1 of 1 credit never came back.,0",
-        "ring,timed,leak,b,2,1,1 of 1 credit never came back.,999999999999999",
-      ]
-  })
-}
-
-test "a spreadsheet can't run a name in an export, or take it for a number" {
-  with_server(() => {
-    ann = sign_up("ann")
-    uploaded = upload(ann, on_ring("a send", "1.10", design: "=1+1"))
-    expect exported_lines(ann, uploaded)[1].starts_with(`"'=1+1","'1.10","leak"`)
-  })
-}
-
-test "a cycle of two channels isn't exported as one of three" {
-  with_server(() => {
-    ann = sign_up("ann")
-    uploaded = upload(ann, deadlock_of(["a > b", "c"]))
-    expect csv.rows(exported_lines(ann, uploaded)[3], ',')[0][3] == `"a > b" > c`
   })
 }
 
@@ -314,19 +243,6 @@ test "sharing a log as it's deleted gets 204 or 404, whenever the delete comes" 
     }
 
     expect test_db.rows("select log_id from reviewer").is_empty()
-  })
-}
-
-test "another designer's design of the same name isn't an earlier revision" {
-  with_server(() => {
-    (ann, bo) = (sign_up("ann"), sign_up("bo"))
-    _ = upload(ann, on_ring(deadlock, "r1"))
-    expect share(bo, upload(bo, on_ring("", "bo's")).int_at("id"), "ann") == 204
-    id = upload(ann, on_ring(deadlock, "r2")).int_at("id")
-    expect ann.get("/logs/{id}/comparison").text_at("base.revision") == "r1"
-    expect column(ann.get("/logs?limit=2"), "owner") == ["ann", "bo"]
-    expect column(ann.get("/logs?after={ann.get("/logs?limit=2").text_at("next")}"), "revision")
-      == ["r1"]
   })
 }
 
