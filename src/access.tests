@@ -1,7 +1,7 @@
 import server/access_test { Customer }
 import server/scenarios { anonymous, as_user }
 import server/two_worlds
-import ./clients { credentials, share, sign_up, upload }
+import ./clients { log_in, share, sign_up, upload }
 import ./main { with_server }
 import ./samples { deadlock, on_ring }
 import ./trace { Trace }
@@ -26,9 +26,7 @@ fn set_up_designer(name: Str) -> Customer {
     _ = designer.get("{path}?after={designer.get("{path}?limit=1").text_at("next")}")
   }
 
-  Customer {
-    people: [designer, as_user(name).with_login(anonymous().post("/login", credentials(name)))],
-  }
+  Customer { people: [designer, log_in(name)] }
 }
 
 // This finds each route by itself, and fails if one designer can see or change another's data.

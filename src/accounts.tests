@@ -1,5 +1,5 @@
-import server/scenarios { anonymous, as_user }
-import ./clients { credentials }
+import server/scenarios { anonymous }
+import ./clients { credentials, log_in }
 import ./main { with_server }
 
 with scenarios
@@ -26,9 +26,18 @@ test "logging in takes the password, and logging out ends just that session" {
     first = clients.sign_up("ann")
     expect anonymous().post("/login", credentials("ann", "wrong horse")).status() == 401
 
-    second = as_user("ann").with_login(anonymous().post("/login", credentials("ann")))
+    second = log_in("ann")
     expect second.post("/logout", "").status() == 204
     expect second.post("/logout", "").status() == 401
     expect first.post("/logout", "").status() == 204
+  })
+}
+
+test "an account keeps 20 tokens" {
+  with_server(() => {
+    first = clients.sign_up("ann")
+    later = List.filled_by(20, _ => log_in("ann"))
+    expect first.get("/logs").status() == 401
+    for client in later { expect client.get("/logs").status() == 200 }
   })
 }

@@ -15,7 +15,11 @@ pub fn sign_up(name: Str) -> TestClient {
   as_user(name).with_login(anonymous().post("/signup", credentials(name)))
 }
 
-// A test only posts to /logs itself if it needs JSON that no Trace is written as.
+pub fn log_in(name: Str) -> TestClient {
+  as_user(name).with_login(anonymous().post("/login", credentials(name)))
+}
+
+// A test only posts to /logs itself when the log's exact text matters.
 pub fn upload(client: TestClient, trace: Trace) -> Reply {
   client.post("/logs", json.encode(trace))
 }

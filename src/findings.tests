@@ -7,7 +7,7 @@ import ./clients { column, exported_lines, paged_findings, sign_up, upload }
 import ./comparison
 import ./main { with_server }
 import ./model { random_log }
-import ./samples { deadlock_of, in_brief, on_one }
+import ./samples { deadlock_of, in_brief, on_one, on_ring }
 import ./trace { Declared, Trace }
 
 with scenarios
@@ -85,6 +85,28 @@ test "flits need no times" {
   })
 }
 
+test "a deadline needs no events, and may be 0 at the latest time" {
+  with_server(() => {
+    ann = sign_up("ann")
+    expect audited(ann, on_one("", "r1", deadline: 10, end: 30)) == ["pending 0"]
+
+    events = "a send @999999999999999, a return @999999999999999"
+    expect audited(ann, on_one(events, "r2", deadline: 0)) == ["pending 0"]
+  })
+}
+
+test "events that have the same time go by their order in the log" {
+  with_server(() => {
+    ann = sign_up("ann")
+    expect audited(ann, on_ring("a send @0, a send @5, a return @5, a return @8"))
+      == ["refused_send a at 2 @5 x1", "refused_return a at 4 @8 x1", "pending 0"]
+    expect audited(ann, on_ring("a send @0, a return @5, a send @5, a return @8", "r2"))
+      == ["pending 0"]
+  })
+}
+
+// ## Cycles
+
 test "a cycle outlasts a refused return, and is reported though its credits are pending" {
   with_server(() => {
     events =
@@ -99,13 +121,34 @@ test "a cycle outlasts a refused return, and is reported though its credits are 
   })
 }
 
-test "a deadline needs no events, and may be 0 at the latest time" {
+test "only a channel's last wait counts, so a flit with a way out can show in a cycle" {
+  channels: List<Declared> = [
+    Declared { name: "a", from: "x", to: "y", buffer: 1 },
+    Declared { name: "b", from: "y", to: "x", buffer: 1 },
+    Declared { name: "escape", from: "y", to: "z", buffer: 1 },
+  ]
+
   with_server(() => {
     ann = sign_up("ann")
-    expect audited(ann, on_one("", "r1", deadline: 10, end: 30)) == ["pending 0"]
+    escape_first = on_one("a send, b send, a wait escape, a wait b, b wait a", "r1")
+    expect audited(ann, Trace { ..escape_first, channels })
+      == ["leak a at 1 x1", "leak b at 2 x1", "cycle a>b at 5", "pending 0"]
 
-    events = "a send @999999999999999, a return @999999999999999"
-    expect audited(ann, on_one(events, "r2", deadline: 0)) == ["pending 0"]
+    escape_last = on_one("a send, b send, a wait b, a wait escape, b wait a", "r2")
+    expect audited(ann, Trace { ..escape_last, channels })
+      == ["leak a at 1 x1", "leak b at 2 x1", "pending 0"]
+  })
+}
+
+test "a stall that comes from the senders' own counters shows as imbalances, and not as a cycle" {
+  with_server(() => {
+    var trace = on_one("a send 0, b send 0, a wait b, b wait a")
+    trace.channels = [
+      Declared { name: "a", from: "x", to: "y", buffer: 2 },
+      Declared { name: "b", from: "y", to: "x", buffer: 2 },
+    ]
+    expect audited(sign_up("ann"), trace)
+      == ["imbalance a at 1", "leak a at 1 x1", "imbalance b at 2", "leak b at 2 x1", "pending 0"]
   })
 }
 

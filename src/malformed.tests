@@ -98,6 +98,18 @@ test "a log with bad credits is turned away, and nothing is saved" {
   })
 }
 
+test "a null in any optional field but credits is taken as missing" {
+  with_server(() => {
+    ann = sign_up("ann")
+    log = `{"design":"d","revision":"r1","end":null,"deadline":null,`
+      + `"channels":[{"name":"a","from":"x","to":"y","buffer":4,"deadline":null}],`
+      + `"events":[{"channel":"a","event":"send","on":null,"held":null,"time":null,"flit":null}]}`
+    expect ann.post("/logs", log).status() == 201
+    expect ann.get("/logs/1/findings").json_at("items")
+      == `[{"kind":"leak","channels":["a"],"event":1,"count":1,"detail":"1 of 4 credits never came back."}]`
+  })
+}
+
 // ## The ranges that errors state
 
 test "credits that are out of range are told their own range" {

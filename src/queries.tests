@@ -86,6 +86,14 @@ test "HEAD takes what GET does, and a path's spelling doesn't get around the che
   })
 }
 
+test "a method or a path that no route has gets 405 or 404, whatever the query" {
+  with_server(() => {
+    ann = ann_with_three_revisions()
+    expect ann.put("/logs?x=1", "").status() == 405
+    expect ann.get("/logs/3/nothing?x=1").status() == 404
+  })
+}
+
 // What README.md says that each route takes.
 table documented_parameters(method: Str, pattern: Str) -> Str {
   "GET" | "/logs"                => "flagged design after limit"

@@ -1,7 +1,7 @@
 import server/scenarios
-import ./clients { column, share, sign_up, upload }
+import ./clients { ann_with_three_revisions, column, share, sign_up, upload }
 import ./main { with_server }
-import ./samples { deadlock, on_ring }
+import ./samples { deadlock, on_one, on_ring }
 
 with scenarios
 
@@ -41,5 +41,37 @@ test "another designer's design of the same name isn't an earlier revision" {
     expect column(ann.get("/logs?limit=2"), "owner") == ["ann", "bo"]
     expect column(ann.get("/logs?after={ann.get("/logs?limit=2").text_at("next")}"), "revision")
       == ["r1"]
+  })
+}
+
+test "a reviewer's comparison skips a revision that wasn't shared" {
+  with_server(() => {
+    (ann, bob) = (ann_with_three_revisions(), sign_up("bob"))
+    expect share(ann, 1, "bob") == 204 and share(ann, 3, "bob") == 204
+
+    for_ann = ann.get("/logs/3/comparison")
+    expect for_ann.text_at("base.revision") == "r2" and for_ann.int_at("findings.new.size") == 0
+    expect column(for_ann, "after.kind", "findings.remaining") == ["leak"]
+
+    for_bob = bob.get("/logs/3/comparison")
+    expect for_bob.text_at("base.revision") == "r1"
+    expect column(for_bob, "kind", "findings.new") == ["leak"]
+  })
+}
+
+test "a revision that's uploaded again moves last" {
+  with_server(() => {
+    ann = sign_up("ann")
+    first = upload(ann, on_one("", "r1")).int_at("id")
+    second = upload(ann, on_one("a send", "r2")).int_at("id")
+    expect ann.delete("/logs/{first}").status() == 204
+    again = upload(ann, on_one("", "r1")).int_at("id")
+
+    changes = ann.get("/logs/{again}/comparison")
+    expect changes.text_at("base.revision") == "r2"
+    expect column(changes, "kind", "findings.gone") == ["leak"]
+
+    earliest = ann.get("/logs/{second}/comparison")
+    expect earliest.status() == 404 and earliest.text_at("code") == "no_earlier_revision"
   })
 }
