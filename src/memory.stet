@@ -6,6 +6,16 @@ import server/slots
 
 pub const longest_wait = 30s
 
+// The most memory that an upload takes to audit and save, for each of its bytes. A log that's all
+// findings takes about 20, and the largest logs about 12.
+const needed_per_byte = 24
+
+pub fn needed_for(log_bytes: Size) -> Size { needed_per_byte * log_bytes }
+
+// An upload is stopped if it passes this. A log of 16 MiB is given 384 MiB for its turn, which is
+// over a request's usual limit of 256 MiB, so that's doubled.
+pub const limit_per_upload = 512 << 20
+
 // Only a test has no limit, since the default is the machine's memory.
 const limit_in_tests = 1 << 30
 

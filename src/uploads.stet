@@ -1,4 +1,5 @@
-// Takes a log, audits it, and saves it with its findings in one transaction.
+// An upload takes its turn with memory, audits its log, and saves that with its findings in one
+// transaction.
 import error
 import server/db { Tx }
 import server/http { Created, Request, SignedIn }
@@ -12,58 +13,17 @@ import ./memory
 import ./quota { Writer }
 import ./trace { Trace }
 
-const max_log_bytes = 16 << 20
-
-// The most memory that an upload takes to audit and save, for each of its bytes. A log that's all
-// findings takes about 20, and the largest logs about 12.
-const memory_per_byte = 24
-
 type Call = http.Call<SignedIn<Text>>
 data Inputs { body: http.Body, sent: http.Later<Trace> }
 
-const route =
-  http.plan<http.Writes, Text, SignedIn<Text>>("POST /logs", Writer.checks, http.taken_by<Inputs>)
-
-pub fn add_routes(edit router: http.Router<Text>) {
-  // An upload that has waited for its turn still has the usual 30 s.
-  time_limit = memory.longest_wait + 30s
-  limits = http.Options { max_body: max_log_bytes, memory: 512 << 20, cpu: 5s, time_limit }
-  router.with(limits, group => group.writes(route, take_upload, before_body: enter))
-}
-
-fn enter(call: Call) { Writer.enter(call.by, call.request) }
-
-// These are the steps of a `change_after`, which can't hold one turn across the audit and the save.
 // The body has arrived by now, so a slow sender holds no turn.
-fn take_upload(call: Call) -> http.Response {
-  if not call.ran_before_body() { enter(call) }
-  key = repeats.key_sent(call)
-  if earlier_reply(call, key) is some(reply) { return reply }
-
+fn take_upload(call: Call, key: repeats.Key?) -> http.Response {
   inputs = call.inputs<Inputs>()
-  memory.in_turn(memory_per_byte * inputs.body.bytes.size, () => {
-    // The replay comes before the transaction, so it holds no connection.
+  memory.in_turn(memory.needed_for(inputs.body.bytes.size), () => {
+    // The audit comes before the transaction, so it holds no connection.
     upload = audit_upload(call.request, inputs)
-    change_once(call, key, (writer, tx) => save(writer, edit tx, upload))
+    commit_unless_repeat(call, key, (writer, tx) => save(writer, edit tx, upload))
   })
-}
-
-data KeyIsNew {}
-
-// A repeat is answered without a turn or an audit.
-fn earlier_reply(call: Call, key: repeats.Key?) -> http.Response? {
-  if key is none { return none }
-  change_once(call, key, (_, _) => fail KeyIsNew {}) catch KeyIsNew(_) { return none }
-}
-
-fn change_once<E>(
-  call: Call,
-  key: repeats.Key?,
-  run: marks.ChangeBy<Writer, Tx, Created<AuditedLog>, E>,
-) -> http.Response {
-  verbs.change_once<http.Router<Text>, Writer, Inputs, Created<AuditedLog>>(
-    call, key, :optional, run,
-  )
 }
 
 data Upload { design: Text, revision: Text, source: List<u8>, event_count: Int, report: Report }
@@ -103,4 +63,58 @@ fn save(writer: Writer, edit tx: Tx, upload: Upload) -> Created<AuditedLog> {
 
   quota.enforce(caller, edit tx)
   Created(logs.find(caller, edit tx, id))
+}
+
+// ## The route
+
+const max_log_bytes = 16 << 20
+
+const route =
+  http.plan<http.Writes, Text, SignedIn<Text>>("POST /logs", Writer.checks, http.taken_by<Inputs>)
+
+pub fn add_routes(edit router: http.Router<Text>) {
+  limits = http.Options {
+    max_body: max_log_bytes,
+    memory: memory.limit_per_upload,
+    cpu: 5s,
+    // An upload that has waited for its turn still has the usual 30 s.
+    time_limit: memory.longest_wait + 30s,
+  }
+
+  router.with(limits, group => group.writes(route, answer, before_body: count_key))
+}
+
+// These are the steps of a `change_after`, which can't hold one turn across the audit and the save.
+fn answer(call: Call) -> http.Response {
+  // The library only runs `before_body` for a large body, so that it can be refused unread. A small
+  // one's key is counted here instead, and either way it counts once.
+  if not call.ran_before_body() { count_key(call) }
+
+  key = repeats.key_sent(call)
+  earlier_reply(call, key) else take_upload(call, key)
+}
+
+// Fails with 429 if the request has an idempotency key that's past the account's quota.
+fn count_key(call: Call) { Writer.enter(call.by, call.request) }
+
+// Runs `change` in a transaction, and saves its reply under the key. If the key already has a
+// reply, it returns that one and doesn't run `change`.
+fn commit_unless_repeat<E>(
+  call: Call,
+  key: repeats.Key?,
+  change: marks.ChangeBy<Writer, Tx, Created<AuditedLog>, E>,
+) -> http.Response {
+  verbs.change_once<http.Router<Text>, Writer, Inputs, Created<AuditedLog>>(
+    call, key, :optional, change,
+  )
+}
+
+data KeyIsNew {}
+
+// Finds a repeat's first reply, so that it needs no turn or audit. This starts a change under the
+// key, which only runs if the key is new. It then fails on purpose, so that the transaction is
+// rolled back and the key is left free for the real save.
+fn earlier_reply(call: Call, key: repeats.Key?) -> http.Response? {
+  if key is none { return none }
+  commit_unless_repeat(call, key, (_, _) => fail KeyIsNew {}) catch KeyIsNew(_) { return none }
 }
