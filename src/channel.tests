@@ -23,7 +23,7 @@ test "credits come back oldest first, and no more than were spent" {
   expect channel.held == 2
 }
 
-test "a wait needs a flit, and lasts until that flit leaves" {
+test "a wait needs a flit, and outlasts a send but not a return" {
   var channel = Channel(2)
   expect not channel.apply(:wait_on("b"), 1)
   expect channel.apply(:send(none), 2)

@@ -39,15 +39,9 @@ pub Writer is verbs.Caller<Text> {
 
 data Usage is Row { logs: Int, bytes: Int }
 
-// Call this after adding a log, in the same transaction, which it fails if the log doesn't fit. The
-// designer's uploads take turns from here to their commits, so call it after the slow writes.
-pub fn enforce(caller: SignedIn<Text>, edit tx: Tx) {
-  tx.lock(caller.owner())
-  check_early(caller, edit tx)
-}
-
-// Like `enforce`, but it waits for nobody, and so misses any uploads that are under way.
-pub fn check_early(caller: SignedIn<Text>, edit tx: Tx) {
+// Fails if the designer's logs are over their quota, including any that this transaction has added.
+// It waits for nobody, so by itself it misses other uploads that are under way.
+pub fn check_usage(caller: SignedIn<Text>, edit tx: Tx) {
   quota = settings.Given<Quota>.get()
   used = row.required(tx.one<Usage>("""
     select count(*) as logs, coalesce(sum(bytes), 0)::bigint as bytes from {access.own_logs(caller)}
@@ -58,4 +52,11 @@ pub fn check_early(caller: SignedIn<Text>, edit tx: Tx) {
       code: "over_quota",
     )
   }
+}
+
+// Every upload has to pass this after adding its log, in the same transaction. The designer's
+// uploads take turns from here to their commits, so call it after the slow writes.
+pub fn lock_and_check_usage(caller: SignedIn<Text>, edit tx: Tx) {
+  tx.lock(caller.owner())
+  check_usage(caller, edit tx)
 }

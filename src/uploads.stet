@@ -54,14 +54,16 @@ fn save(writer: Writer, edit tx: Tx, upload: Upload) -> Created<AuditedLog> {
     on conflict (owner_id, design, revision) do nothing returning id
     """)
     else fail error.conflict("that revision already has a log", code: "revision_taken")
-  quota.check_early(caller, edit tx)
+
+  // This spares the slow writes below if the log already doesn't fit.
+  quota.check_usage(caller, edit tx)
 
   tx.must_change("insert into {access.own_source(caller, id)} (body) values ({upload.source})")
   rows =
     List.filled_by(findings.size, position => FindingRow { position, finding: findings[position] })
   _ = tx.insert_all(access.own_findings(caller, id), rows)
 
-  quota.enforce(caller, edit tx)
+  quota.lock_and_check_usage(caller, edit tx)
   Created(logs.find(caller, edit tx, id))
 }
 
