@@ -190,7 +190,7 @@ test "a return of one credit is the same whether or not it says so" (seed: u64) 
 
   var said = copy unsaid
   for edit logged in said.events {
-    if logged.event == :return_credit { logged.credits = some(some(1)) }
+    if logged.event == :return_credit { logged.credits = 1 }
   }
 
   expect audit(said) == audit(unsaid)
@@ -200,7 +200,8 @@ test "some random logs have a return of several credits that's late, or is refus
   kind = each(Kind.late, Kind.refused_return)
   expect List.filled_by(200, seed => random_log(u64(seed)).trace).any(trace => {
     audit(trace).findings.any(finding => {
-      finding.kind == kind and trace.events[finding.event - 1].credits is some(some(2..=4))
+      credits = trace.events[finding.event - 1].credits else return false
+      finding.kind == kind and credits is some(2..=4)
     })
   })
 }

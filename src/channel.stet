@@ -5,8 +5,12 @@ import ./in_flight {
 
 pub type BufferSize = Int where 1 <= it <= 1_000_000
 
-// How many credits one return gives back. As an Int, it would make every event larger.
-pub type CreditCount = u32 where 1 <= it <= 1_000_000
+// How many credits one return gives back. It's read as an Int, since the error for a number that
+// didn't fit in a narrower type would give that type's range.
+pub type CreditCount = Int where 1 <= it <= 1_000_000
+
+// The same count as the replay keeps it, since an Int would make every event larger.
+pub type PackedCount = u32 where CreditCount.of(it) is not none
 
 // An event's position in its log, counting from 1.
 pub type EventNumber = Int where it >= 1
@@ -17,7 +21,7 @@ pub type Time = Int where 0 <= it <= 999_999_999_999_999
 // A send or a return may name its flit.
 pub type Action =
   | send(Text?)  // The sender spends a credit, and a flit enters the buffer.
-  | return_credit(Text?, CreditCount)  // Flits leave the buffer, and their credits go back.
+  | return_credit(Text?, PackedCount)  // Flits leave the buffer, and their credits go back.
   | wait_on(Text)  // The flit at the head of the buffer needs a credit of that channel to move on.
 
 pub data Wait { on: Text, since: EventNumber }

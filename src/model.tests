@@ -1,8 +1,8 @@
 // A plain model of an audit, which takes the whole log in order and searches plain lists. It writes
 // the log as it goes, so that a logged counter can be right, or out by a chosen amount.
 import random
-import ./channel { Time }
-import ./trace { Declared, EventKind, Logged, LoggedCount, Name, Trace }
+import ./channel { CreditCount, Time }
+import ./trace { Declared, EventKind, Logged, Name, Trace }
 
 // `sends` has the numbers of those whose credits are still out.
 data Tally { buffer: Int, deadline: Int?, sends: List<Int> = [], on: Text = "", since: Int = 0 }
@@ -35,7 +35,7 @@ pub fn Model.log(
   counter_error: Int?,
   time: Time? = none,
   flit: Name? = none,
-  credits: LoggedCount? = none,
+  credits: CreditCount? = none,
 ) {
   number = @trace.events.size + 1
   edit tally = @tallies[name]
@@ -74,7 +74,7 @@ pub fn Model.log(
 
   var logged = Logged { channel: name, event, time, flit }
   if event == :wait { logged.on = next }
-  if credits is not none { logged.credits = some(credits) }
+  if credits is some(count) { logged.credits = count }
   if counter_error is some(error) {
     held = tally.buffer - tally.in_flight() + error
     logged.held = held
@@ -176,7 +176,7 @@ pub fn random_log(seed: u64) -> Model {
     var flit: Name? = none
     if has_flits and event != :wait and rng.below(4) > 0 { flit = "f{rng.below(3)}" }
 
-    var credits: LoggedCount? = none
+    var credits: CreditCount? = none
     if has_credits and event == :return_credit and rng.below(4) > 0 { credits = 1 + rng.below(4) }
 
     now += rng.below(3)

@@ -63,7 +63,7 @@ fn read_event(text: Str) -> Logged {
     } else if word.strip_prefix("#") is some(flit) {
       logged.flit = flit
     } else if word.strip_prefix("*") is some(credits) {
-      logged.credits = some(some(credits.to_int() else panic("that's no count")))
+      logged.credits = credits.to_int() else panic("that's no count")
     } else {
       logged.on = word
     }

@@ -1,7 +1,7 @@
 // The log that a designer uploads, and how its events are sorted into hops.
 import error
 import json { Json }
-import ./channel { Action, BufferSize, EventNumber, Time }
+import ./channel { Action, BufferSize, CreditCount, EventNumber, PackedCount, Time }
 import ./replay { Event }
 
 // This bounds a log's findings too, so that they can be compared and exported in one reply.
@@ -21,10 +21,6 @@ pub data Declared is Json {
   deadline: Time? = none,
 }
 
-// A `CreditCount` as it's read. The error for a number that didn't fit in a u32 would give the
-// u32's range.
-pub type LoggedCount = Int where 1 <= it <= 1_000_000
-
 pub type EventKind = send | return_credit | wait
 pub EventKind is Json { return_credit as "return" }
 
@@ -35,7 +31,9 @@ pub data Logged is Json {
   held: Int? = none,
   time: Time? = none,
   flit: Name? = none,
-  credits: LoggedCount?? = none,  // A null is some(none), so that it can be turned away.
+  // Only here is a null turned away, and not taken as missing. So the outer optional says whether
+  // the field is there, and the inner one is none for a null.
+  credits: CreditCount?? = none,
 }
 
 pub data Trace is Json {
@@ -133,11 +131,7 @@ fn Logged.action(self, number: EventNumber, own: Declared, hops: Map<Text, Hop>)
 
   match @event {
     :send => :send(@flit)
-    :return_credit => match @credits {
-      none => :return_credit(@flit, 1)
-      some(some(count)) => :return_credit(@flit, u32(count))
-      some(none) => fail error.bad_request("event {number} has a null for its \"credits\"")
-    }
+    :return_credit => :return_credit(@flit, @returned_count(number))
     :wait => {
       if @flit is not none {
         fail error.bad_request("event {number} is a wait, but has a \"flit\"")
@@ -153,6 +147,12 @@ fn Logged.action(self, number: EventNumber, own: Declared, hops: Map<Text, Hop>)
       :wait_on(on)
     }
   }
+}
+
+fn Logged.returned_count(self, number: EventNumber) -> PackedCount {
+  count_or_null = @credits else return 1
+  count = count_or_null else fail error.bad_request("event {number} has a null for its \"credits\"")
+  u32(count)
 }
 
 // ## What a log says
@@ -200,7 +200,7 @@ spec fn fits(logged: Logged, channels: [Declared]) -> Bool {
   any own in channels {
     own.name == logged.channel
       and (logged.credits is none
-        or (logged.event is :return_credit and logged.credits is some(some(_))))
+        or (logged.event is :return_credit and stated_count(logged) is not none))
       and if logged.event is :wait {
         logged.flit is none
           and any next in channels { logged.on == next.name and next.from == own.to }
@@ -210,11 +210,13 @@ spec fn fits(logged: Logged, channels: [Declared]) -> Bool {
   }
 }
 
+// The number in an event's `credits`, or none if that's missing or null.
+spec fn stated_count(logged: Logged) -> CreditCount? { try logged.credits }
+
 spec fn action_of(logged: Logged) -> Action {
   match logged.event {
     :send => :send(logged.flit)
-    :return_credit =>
-      :return_credit(logged.flit, if logged.credits is some(some(count)) { u32(count) } else { 1 })
+    :return_credit => :return_credit(logged.flit, u32(stated_count(logged) else 1))
     :wait => :wait_on(logged.on else "")
   }
 }

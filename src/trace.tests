@@ -39,8 +39,8 @@ test "only a return has credits, and it has one unless it says" {
   expect complaint(on_ring("a send *1")) == `event 1 has "credits", but isn't a return`
   expect complaint(on_ring("a send, a wait b *1")) == `event 2 has "credits", but isn't a return`
 
-  var null_credits = on_ring("a return")
-  null_credits.events[0].credits = some(none)
+  var null_credits = on_ring("")
+  null_credits.events.push(json.decode<Logged>(`{"channel":"a","event":"return","credits":null}`))
   expect complaint(null_credits) == `event 1 has a null for its "credits"`
 }
 
