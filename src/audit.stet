@@ -80,12 +80,12 @@ pub fn audit(trace: Trace) -> Report {
 
   // Healthy traffic isn't blamed.
   claim if succeeds {
-    every finding in result.findings { is_fair(finding, trace) }
+    every finding in result.findings { leak_or_late_fits_its_event(finding, trace) }
   }
 
   // No credit in flight goes uncounted, or is counted twice.
   claim if succeeds {
-    leaked_in(result.findings) + result.credits.pending == result.credits.in_flight
+    sum_of_leak_counts(result.findings) + result.credits.pending == result.credits.in_flight
   }
 
   claim if succeeds {
@@ -98,11 +98,11 @@ pub fn audit(trace: Trace) -> Report {
   on_cycles = cycle_findings(channels)
   proof cycles_agree(channels, trace)
 
-  spec leaked = leaked_in(on_hops)
-  prove leaked_in(on_cycles) == 0
+  spec leaked = sum_of_leak_counts(on_hops)
+  prove sum_of_leak_counts(on_cycles) == 0
   untimed = on_hops + on_cycles
   prove every finding in untimed {
-    finding.event <= trace.events.size and is_fair(finding, trace)
+    finding.event <= trace.events.size and leak_or_late_fits_its_event(finding, trace)
   } by {
     names_its_event(finding, trace)
   }
@@ -112,7 +112,7 @@ pub fn audit(trace: Trace) -> Report {
 
   prove findings.all_distinct(finding => (finding.kind, finding.channels))
 
-  prove leaked_in(findings) == leaked
+  prove sum_of_leak_counts(findings) == leaked
   proof leaked_or_pending(channels.values(), end_of(trace))
 
   findings.sort_by(finding => finding.event)
@@ -140,7 +140,8 @@ fn replay_hops(trace: Trace) -> (Channels, List<Finding>) {
   }
 
   claim if succeeds {
-    leaked_in(result.1) == result.0.values().sum(channel => leaked_on(channel, end_of(trace)))
+    sum_of_leak_counts(result.1)
+      == result.0.values().sum(channel => leaked_by_replay(channel, end_of(trace)).size)
   }
 
   hops = trace.hops()
@@ -149,8 +150,8 @@ fn replay_hops(trace: Trace) -> (Channels, List<Finding>) {
     invariant channels.size + _rest.size() == hops.size
     invariant channels.keys() == hops.keys()[..channels.size]
     invariant every done, _ in channels { hops.has(done) and not _rest.has(done) }
-    invariant leaked_in(findings)
-      == channels.values().sum(channel => leaked_on(channel, end_of(trace)))
+    invariant sum_of_leak_counts(findings)
+      == channels.values().sum(channel => leaked_by_replay(channel, end_of(trace)).size)
     invariant findings.all_distinct(finding => (finding.kind, finding.channels))
     invariant every finding in findings {
       finding.kind != :cycle and is_true_of(finding, trace) and not _rest.has(finding.channels[0])
@@ -178,7 +179,7 @@ fn count_credits(channels: Channels, end: Time?) -> Credits {
   claim result.held + result.in_flight == result.total
   claim result.total == channels.values().sum(channel => channel.buffer)
   claim result.in_flight == channels.values().sum(channel => channel.in_flight.size)
-  claim result.pending == channels.values().sum(channel => pending_on(channel, end))
+  claim result.pending == channels.values().sum(channel => pending_by_replay(channel, end))
 
   Credits {
     total: Int(maps.sum(channels, channel => channel.buffer)),
@@ -192,11 +193,11 @@ fn hop_findings(name: Str, outcome: Outcome, end: Time?) -> List<Finding> {
   claim result.filter(finding => finding.kind == :imbalance).map(finding => finding.event)
     == if outcome.first_imbalance is some(first) { [first.event] } else { [] }
 
-  spec missing = lost(outcome.channel.in_flight.items(), outcome.channel.deadline, end)
-  claim result.count(finding => finding.kind == :leak) == if missing.size > 0 { 1 } else { 0 }
-  claim leaked_in(result) == missing.size
+  spec leaked = leaked_by_replay(outcome.channel, end)
+  claim result.count(finding => finding.kind == :leak) == if leaked.size > 0 { 1 } else { 0 }
+  claim sum_of_leak_counts(result) == leaked.size
   claim every finding in result {
-    if finding.kind == :leak { is_leak_of(finding, missing) }
+    if finding.kind == :leak { is_leak_of(finding, leaked) }
   }
 
   claim result.any(finding => finding.kind == :late) == (outcome.channel.late.size > 0)
@@ -235,10 +236,10 @@ fn imbalance(name: Str, outcome: Outcome) -> Finding? {
 }
 
 fn leak(name: Str, outcome: Outcome, end: Time?) -> Finding? {
-  spec missing = lost(outcome.channel.in_flight.items(), outcome.channel.deadline, end)
-  claim (result is not none) == (missing.size > 0)
+  spec leaked = leaked_by_replay(outcome.channel, end)
+  claim (result is not none) == (leaked.size > 0)
   claim if result is some(finding) {
-    finding.kind == :leak and finding.channels == [name] and is_leak_of(finding, missing)
+    finding.kind == :leak and finding.channels == [name] and is_leak_of(finding, leaked)
   }
 
   oldest = try outcome.channel.oldest_leaked(end)

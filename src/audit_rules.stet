@@ -1,4 +1,7 @@
 // What a report has to say of its log. This is only for the claims, and none of it runs.
+//
+// A name that ends in `_by_log` goes by the log's own events, and one that ends in `_by_replay`
+// reads a channel that the code has replayed. The proofs show that the two agree.
 part of audit
 
 // ## What a finding means
@@ -14,8 +17,8 @@ spec fn is_true_of_hop(finding: Finding, declared: Declared, trace: Trace) -> Bo
   (buffer, events) = (declared.buffer, events_on(declared.name, trace.events))
   match finding.kind {
     :imbalance => finding.count is none and is_first_to_break(finding.event, buffer, events)
-    :leak => is_leak_of(finding, lost_on(declared, trace))
-    :late => counts_late(finding, late_on(declared, trace))
+    :leak => is_leak_of(finding, leaked_by_log(declared, trace))
+    :late => counts_late(finding, late_by_log(declared, trace))
     :cycle => false
     :refused_send | :refused_return | :refused_wait =>
       sums_up(finding, refused_among(buffer, events))
@@ -30,15 +33,19 @@ spec fn is_leak_of(finding: Finding, credits: [Credit]) -> Bool {
     and n == credits.size
 }
 
-spec fn lost_on(declared: Declared, trace: Trace) -> [Credit] {
-  lost(left_on(declared, trace), deadline_of(declared, trace), end_of(trace))
+spec fn leaked_by_log(declared: Declared, trace: Trace) -> [Credit] {
+  leaked_among(unreturned_by_log(declared, trace), deadline_of(declared, trace), end_of(trace))
 }
 
-spec fn left_on(declared: Declared, trace: Trace) -> [Credit] {
+spec fn pending_by_log(declared: Declared, trace: Trace) -> Int {
+  pending_among(unreturned_by_log(declared, trace), deadline_of(declared, trace), end_of(trace))
+}
+
+spec fn unreturned_by_log(declared: Declared, trace: Trace) -> [Credit] {
   unreturned(declared.buffer, events_on(declared.name, trace.events))
 }
 
-spec fn lost(credits: [Credit], deadline: Time?, end: Time?) -> [Credit] {
+spec fn leaked_among(credits: [Credit], deadline: Time?, end: Time?) -> [Credit] {
   credits.filter(credit => not is_on_its_way(credit, deadline, end))
 }
 
@@ -46,7 +53,7 @@ spec fn pending_among(credits: [Credit], deadline: Time?, end: Time?) -> Int {
   credits.count(credit => is_on_its_way(credit, deadline, end))
 }
 
-spec fn leaked_in(findings: [Finding]) -> Int {
+spec fn sum_of_leak_counts(findings: [Finding]) -> Int {
   findings.sum(finding => if finding.kind == :leak and finding.count is some(n) { n } else { 0 })
 }
 
@@ -58,7 +65,7 @@ spec fn counts_late(finding: Finding, returns: [EventNumber]) -> Bool {
     and n == returns.size
 }
 
-spec fn late_on(declared: Declared, trace: Trace) -> [EventNumber] {
+spec fn late_by_log(declared: Declared, trace: Trace) -> [EventNumber] {
   late_returns(
     declared.buffer,
     events_on(declared.name, trace.events),
@@ -87,8 +94,8 @@ spec fn is_due(kind: Kind, declared: Declared, trace: Trace) -> Bool {
   (buffer, events) = (declared.buffer, events_on(declared.name, trace.events))
   match kind {
     :imbalance => not always_balances(buffer, events)
-    :leak => lost_on(declared, trace).size > 0
-    :late => late_on(declared, trace).size > 0
+    :leak => leaked_by_log(declared, trace).size > 0
+    :late => late_by_log(declared, trace).size > 0
     :cycle => false
     :refused_send | :refused_return | :refused_wait => any event in refused_among(buffer, events) {
       stands_for(kind, event.action)
@@ -115,19 +122,13 @@ spec fn are_totals_of(credits: Credits, trace: Trace) -> Bool {
     and credits.in_flight == trace.channels.sum(
       declared => in_flight_after(declared.buffer, events_on(declared.name, trace.events))
     )
-    and credits.pending == trace.channels.sum(
-      declared => pending_among(
-        left_on(declared, trace),
-        deadline_of(declared, trace),
-        end_of(trace),
-      )
-    )
+    and credits.pending == trace.channels.sum(declared => pending_by_log(declared, trace))
     and credits.held + credits.in_flight == credits.total
 }
 
 // Going by the log's own lines, a leak names a send that has had all of its time to come back, and
 // a `late` names a return on a channel that has a deadline.
-spec fn is_fair(finding: Finding, trace: Trace) -> Bool {
+spec fn leak_or_late_fits_its_event(finding: Finding, trace: Trace) -> Bool {
   if finding.kind is not :leak | :late { return true }
   trace.events.get(finding.event - 1) is some(logged) and any declared in trace.channels {
     finding.channels == [declared.name]
@@ -146,7 +147,7 @@ spec fn is_fair(finding: Finding, trace: Trace) -> Bool {
 proof fn names_its_event(finding: Finding, trace: Trace) {
   require is_well_formed(trace), is_true_of(finding, trace)
   claim finding.event <= trace.events.size
-  claim is_fair(finding, trace)
+  claim leak_or_late_fits_its_event(finding, trace)
 }
 
 // ## What makes a cycle real, in the log's own terms
@@ -193,16 +194,16 @@ spec fn ends_as_logged(channels: Channels, declared: Declared, trace: Trace) -> 
   channels.get(declared.name) is some(channel)
     and channel.buffer == declared.buffer
     and channel.in_flight.size == in_flight_after(declared.buffer, events)
-    and channel.in_flight.items() == left_on(declared, trace)
+    and channel.in_flight.items() == unreturned_by_log(declared, trace)
     and channel.deadline == deadline_of(declared, trace)
     and channel.wait == wait_after(declared.buffer, events)
 }
 
-spec fn leaked_on(channel: Channel, end: Time?) -> Int {
-  lost(channel.in_flight.items(), channel.deadline, end).size
+spec fn leaked_by_replay(channel: Channel, end: Time?) -> [Credit] {
+  leaked_among(channel.in_flight.items(), channel.deadline, end)
 }
 
-spec fn pending_on(channel: Channel, end: Time?) -> Int {
+spec fn pending_by_replay(channel: Channel, end: Time?) -> Int {
   pending_among(channel.in_flight.items(), channel.deadline, end)
 }
 
@@ -249,9 +250,8 @@ proof fn totals_agree(channels: Channels, trace: Trace) {
   claim channels.values().sum(channel => channel.in_flight.size) == trace.channels.sum(
     declared => in_flight_after(declared.buffer, events_on(declared.name, trace.events))
   )
-  claim channels.values().sum(channel => pending_on(channel, end_of(trace))) == trace.channels.sum(
-    declared => pending_among(left_on(declared, trace), deadline_of(declared, trace), end_of(trace))
-  )
+  claim channels.values().sum(channel => pending_by_replay(channel, end_of(trace)))
+    == trace.channels.sum(declared => pending_by_log(declared, trace))
 
   prove every at, declared in trace.channels {
     identical(channels.values()[at], channels[declared.name])
@@ -259,7 +259,7 @@ proof fn totals_agree(channels: Channels, trace: Trace) {
 }
 
 proof fn leaked_or_pending(channels: [Channel], end: Time?) {
-  claim channels.sum(channel => leaked_on(channel, end))
-      + channels.sum(channel => pending_on(channel, end))
+  claim channels.sum(channel => leaked_by_replay(channel, end).size)
+      + channels.sum(channel => pending_by_replay(channel, end))
     == channels.sum(channel => channel.in_flight.size)
 }
