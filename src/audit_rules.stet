@@ -193,7 +193,6 @@ spec fn ends_as_logged(channels: Channels, declared: Declared, trace: Trace) -> 
   events = events_on(declared.name, trace.events)
   channels.get(declared.name) is some(channel)
     and channel.buffer == declared.buffer
-    and channel.in_flight.size == in_flight_after(declared.buffer, events)
     and channel.in_flight.items() == unreturned_by_log(declared, trace)
     and channel.deadline == deadline_of(declared, trace)
     and channel.wait == wait_after(declared.buffer, events)

@@ -77,22 +77,11 @@ pub fn Channel.apply(edit self, action: Action, event: EventNumber, time: Time? 
 
   claim @late == old @late + brought_late(action, time, before, @deadline).map(_ => event)
 
-  // Only an overdue credit that leaves is counted as late, whatever leaves with it.
+  // Only an overdue credit that leaves is counted as late, whatever leaves with it. This checks
+  // `brought_late` from a second side.
   claim if action is :return_credit(_, _) {
     @late.size - old @late.size
       == overdue_among(before, @deadline, time) - overdue_among(@in_flight.items(), @deadline, time)
-  }
-
-  // A return of one credit needs just one match, and goes by the oldest.
-  claim if action is :return_credit(flit, 1) {
-    result == (oldest_match(before, flit) is not none)
-      and @in_flight.items() == without_oldest_match(before, flit)
-      and @late
-        == if oldest_match(before, flit) is some(credit) and is_overdue(credit, @deadline, time) {
-          old @late + [event]
-        } else {
-          old @late
-        }
   }
 
   match action {
@@ -185,4 +174,19 @@ pub spec fn brought_late(
   :return_credit(flit, count) = action else return []
   if matching(credits, flit).size < count { return [] }
   matching(credits, flit)[..count].filter(credit => is_overdue(credit, deadline, time))
+}
+
+// A return of one credit needs just one match, and goes by the oldest. This checks the spec
+// functions for any number of credits from a second side, so it stays though no proof uses it.
+pub proof fn one_credit_goes_by_the_oldest(
+  credits: [Credit],
+  flit: Text?,
+  time: Time?,
+  deadline: Time?,
+) {
+  spec oldest = oldest_match(credits, flit)
+  claim (matching(credits, flit).size >= 1) == (oldest is not none)
+  claim without_oldest_matches(credits, flit, 1) == without_oldest_match(credits, flit)
+  claim brought_late(:return_credit(flit, 1), time, credits, deadline)
+    == if oldest is some(credit) and is_overdue(credit, deadline, time) { [credit] } else { [] }
 }

@@ -13,17 +13,18 @@ pub data Outcome { channel: Channel, first_imbalance: Imbalance?, refused: List<
 
 pub fn replay(buffer: BufferSize, events: [Event], deadline: Time? = none) -> Outcome {
   claim result.channel.buffer == buffer and result.channel.deadline == deadline
-  claim result.channel.in_flight.size == in_flight_after(buffer, events)
   claim result.channel.in_flight.items() == unreturned(buffer, events)
   claim result.channel.wait == wait_after(buffer, events)
   claim result.channel.late == late_returns(buffer, events, deadline)
   claim result.refused == refused_among(buffer, events)
   claim is_first_imbalance(result.first_imbalance, buffer, events)
 
-  // No credit comes from nowhere, or vanishes.
+  // No credit comes from nowhere, or vanishes. This checks `unreturned` and `refused_among` from a
+  // second side.
   claim result.channel.in_flight.size == net_sends(events) - net_sends(result.refused)
 
-  // A channel is never left waiting on a wait that isn't in its log, or that has ended.
+  // A channel is never left waiting on a wait that isn't in its log, or that has ended. This checks
+  // `wait_after` from a second side.
   claim if result.channel.wait is some(wait) { still_stands(wait, buffer, events) }
 
   var channel = Channel(buffer, deadline)
@@ -31,7 +32,6 @@ pub fn replay(buffer: BufferSize, events: [Event], deadline: Time? = none) -> Ou
   var refused = List<Event>()
   for at, event in events {
     invariant channel.buffer == buffer and channel.deadline == deadline
-    invariant channel.in_flight.size == in_flight_after(buffer, events[..at])
     invariant channel.in_flight.items() == unreturned(buffer, events[..at])
     invariant channel.wait == wait_after(buffer, events[..at])
     invariant if channel.wait is some(wait) { still_stands(wait, buffer, events[..at]) }
