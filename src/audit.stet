@@ -52,11 +52,14 @@ pub fn audit(trace: Trace) -> Report {
   claim never panics
   claim terminates
 
-  // Nothing is flagged that didn't happen, and nothing that happened is left out.
+  // Nothing is flagged that didn't happen, and each finding has its event's time.
   claim if succeeds {
-    every finding in result.findings { is_true_of(finding, trace) }
+    every finding in result.findings {
+      is_true_of(finding, trace) and finding.time == trace.events[finding.event - 1].time
+    }
   }
 
+  // Nothing that happened is left out, on a channel or in a cycle.
   claim if succeeds {
     every declared in trace.channels { flags_all(result.findings, declared, trace) }
   }
@@ -67,31 +70,24 @@ pub fn audit(trace: Trace) -> Report {
     }
   }
 
+  // The findings are in order, and a comparison can tell them apart by their kind and channels.
   claim if succeeds {
-    every finding in result.findings { finding.time == trace.events[finding.event - 1].time }
+    are_in_event_order(result.findings)
+      and result.findings.all_distinct(finding => (finding.kind, finding.channels))
   }
 
-  // A comparison tells findings apart by their kind and channels.
-  claim if succeeds {
-    result.findings.all_distinct(finding => (finding.kind, finding.channels))
-  }
-
+  // The totals are the sums of the channels'.
   claim if succeeds { are_totals_of(result.credits, trace) }
 
-  // Healthy traffic isn't blamed.
+  // Healthy traffic isn't blamed. This checks `is_true_of` from a second side.
   claim if succeeds {
     every finding in result.findings { leak_or_late_fits_its_event(finding, trace) }
   }
 
-  // No credit in flight goes uncounted, or is counted twice.
+  // No credit in flight goes uncounted, or is counted twice. This checks `leaked_by_log` and
+  // `pending_by_log` from a second side.
   claim if succeeds {
     sum_of_leak_counts(result.findings) + result.credits.pending == result.credits.in_flight
-  }
-
-  claim if succeeds {
-    every at in 1..result.findings.size {
-      result.findings[at - 1].event <= result.findings[at].event
-    }
   }
 
   (channels, on_hops) = replay_hops(trace)

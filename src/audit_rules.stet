@@ -117,6 +117,10 @@ spec fn sums_up(finding: Finding, refused: [Event]) -> Bool {
   own.size > 0 and finding.event == own[0].number and finding.count is some(n) and n == own.size
 }
 
+spec fn are_in_event_order(findings: [Finding]) -> Bool {
+  every at in 1..findings.size { findings[at - 1].event <= findings[at].event }
+}
+
 spec fn are_totals_of(credits: Credits, trace: Trace) -> Bool {
   credits.total == trace.channels.sum(declared => declared.buffer)
     and credits.in_flight == trace.channels.sum(
