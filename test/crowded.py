@@ -5,6 +5,7 @@ import shutil
 import subprocess
 import time
 
+from logs import event, one_channel_log
 from service import call, encode, running, sign_up, upload
 
 OTHER_LOGS = 20_000
@@ -51,25 +52,20 @@ def expect_little_work(method, path, body=None, status=200):
     assert read < OTHER_LOGS / 10, f"{method} {path} read {read} rows"
 
 
-def leaky_log(revision):
-    channels = [{"name": "a", "from": "x", "to": "y", "buffer": 1}]
-    events = [{"channel": "a", "event": "send"}]
-    return encode({"design": "ring", "revision": revision, "channels": channels, "events": events})
-
-
 if not shutil.which("psql"):
     with open(os.environ["SKIP_FILE"], "w") as skip:
         skip.write("psql isn't installed")
     raise SystemExit(0)
 
+first, second, third = [one_channel_log(revision, [event("send")], buffer=1) for revision in ["r1", "r2", "r3"]]
 with running():
     sign_up("bo")
     sign_up("ann")
-    upload(leaky_log("r1"))
-    log = f"/logs/{upload(leaky_log('r2'))['id']}"
+    upload(first)
+    log = f"/logs/{upload(second)['id']}"
 add_other_designers()
 
-expect_little_work("POST", "/logs", leaky_log("r3"), 201)
+expect_little_work("POST", "/logs", third, 201)
 expect_little_work("POST", f"{log}/reviewers", encode({"name": "bo"}), 204)
 for part in ["", "/source", "/findings", "/findings?kind=leak", "/findings.csv", "/comparison", "/reviewers"]:
     expect_little_work("GET", log + part)

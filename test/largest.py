@@ -5,21 +5,12 @@ import csv
 import io
 import random
 
-from service import call, encode, get, running, sign_up, upload
+from logs import MAX_BYTES, event, one_channel_log
+from service import call, encode, findings_of, get, running, sign_up, upload
 
-MAX_BYTES = 16 << 20
 MAX_CHANNELS = 5000
 BATCH = 32
 MAX_TIME = 999_999_999_999_999
-
-
-def longest_log(revision):
-    """One channel, and as many sends as fit. The last 1,000 or so are refused."""
-    event = {"channel": "a", "event": "send"}
-    count = (MAX_BYTES - 200) // (len(encode(event)) + 1)
-    channel = {"name": "a", "from": "x", "to": "y", "buffer": count - 1000}
-    log = {"design": "long", "revision": revision, "channels": [channel], "events": [event] * count}
-    return encode(log).ljust(MAX_BYTES), count
 
 
 def widest_log(revision, ring_size, name_size=100):
@@ -32,38 +23,21 @@ def widest_log(revision, ring_size, name_size=100):
         send = {"channel": name, "event": "send", "held": -(2**63)}
         give_back = {"channel": name, "event": "return"}
         events += [give_back, wait, send, give_back, send, send, wait]
-    events = [{**event, "time": MAX_TIME - len(events) + at} for at, event in enumerate(events)]
+    events = [{**each, "time": MAX_TIME - len(events) + at} for at, each in enumerate(events)]
     log = {"design": "wide".ljust(100, '"'), "revision": revision.ljust(100, '"'), "deadline": 0}
     return encode({**log, "channels": channels, "events": events})
 
 
-def flit_log(revision, sent, returned):
-    """One channel, whose flits are all sent before any comes back. A name may be None."""
-    events = [
-        {"channel": "a", "event": event, **({"flit": flit} if flit else {})}
-        for event, flits in [("send", sent), ("return", returned)]
-        for flit in flits
-    ]
-    channel = {"name": "a", "from": "x", "to": "y", "buffer": 1_000_000}
-    return encode({"design": "flits", "revision": revision, "channels": [channel], "events": events})
-
-
-def saved_up_log(revision, sends, returns, **send_fields):
-    """One channel, whose sends are all alike, and then returns that each have their own fields."""
-    events = [{"channel": "a", "event": "send", **send_fields}] * sends
-    events += [{"channel": "a", "event": "return", **fields} for fields in returns]
-    channel = {"name": "a", "from": "x", "to": "y", "buffer": 1_000_000}
-    if "time" in send_fields:
-        channel["deadline"] = 0
-    return encode({"design": "saved up", "revision": revision, "channels": [channel], "events": events})
-
-
-def findings_of(log):
-    return [(f["kind"], f["event"], f["count"]) for f in get(f"/logs/{log['id']}/findings")["items"]]
+def audited(revision, events, **channel_fields):
+    return findings_of(upload(one_channel_log(revision, events, **channel_fields)))
 
 
 def check_longest():
-    body, count = longest_log("r0")
+    """As many sends as fit, of which the last 1,000 are refused."""
+    count = (MAX_BYTES - 200) // (len(encode(event("send"))) + 1)
+    events = [event("send")] * count
+    body, *others = [one_channel_log(f"r{at}", events, buffer=count - 1000).ljust(MAX_BYTES) for at in range(5)]
+
     log = upload(body)
     assert log["event_count"] == count
     found = findings_of(log)
@@ -71,44 +45,49 @@ def check_longest():
     assert call("GET", f"/logs/{log['id']}/source") == body
 
     with concurrent.futures.ThreadPoolExecutor(4) as pool:
-        logs = list(pool.map(lambda at: upload(longest_log(f"r{at}")[0]), range(1, 5)))
+        logs = list(pool.map(upload, others))
     assert [log["finding_count"] for log in logs] == [2] * 4
+
+
+def sent_then_returned(sent, returned):
+    """The events of flits that are all sent before any comes back. A name may be None."""
+    return [event("send", flit=flit) for flit in sent] + [event("return", flit=flit) for flit in returned]
 
 
 def check_flits():
     """Whatever the order of the returns, none has to search the credits in flight."""
     names = [f"f{number}" for number in range(1, 100_001)]
-    log = upload(flit_log("newest first", names, [name for name in reversed(names) if name != "f70000"]))
-    assert findings_of(log) == [("leak", 70_000, 1)]
+    newest_first = [name for name in reversed(names) if name != "f70000"]
+    assert audited("newest first", sent_then_returned(names, newest_first)) == [("leak", 70_000, 1)]
 
     count = 175_000
     names = [f"{number:x}" for number in range(count)]
     shuffled = random.Random(1).sample(names[1:], count - 1)
-    assert findings_of(upload(flit_log("shuffled", names, shuffled))) == [("leak", 1, 1)]
+    assert audited("shuffled", sent_then_returned(names, shuffled)) == [("leak", 1, 1)]
 
-    log = upload(flit_log("one name", ["p"] * count, ["p", None] * (count // 2 - 1)))
-    assert findings_of(log) == [("leak", count - 1, 2)]
+    events = sent_then_returned(["p"] * count, ["p", None] * (count // 2 - 1))
+    assert audited("one name", events) == [("leak", count - 1, 2)]
 
-    log = upload(flit_log("no match", names, ["x"] * count))
-    assert findings_of(log) == [("leak", 1, count), ("refused_return", count + 1, count)]
+    events = sent_then_returned(names, ["x"] * count)
+    assert audited("no match", events) == [("leak", 1, count), ("refused_return", count + 1, count)]
 
     names = [f"{number:x}" for number in range(2 * count)]
-    assert findings_of(upload(flit_log("all out", names, []))) == [("leak", 1, 2 * count)]
+    assert audited("all out", sent_then_returned(names, [])) == [("leak", 1, 2 * count)]
 
 
 def check_saved_up():
     """A return takes time for the credits that it gives back, and a refused one doesn't count them."""
-    log = upload(saved_up_log("all but one", 300_000, [{"credits": 299_999}]))
-    assert findings_of(log) == [("leak", 300_000, 1)]
+    events = [event("send")] * 300_000 + [event("return", credits=299_999)]
+    assert audited("all but one", events) == [("leak", 300_000, 1)]
 
     count = 325_000
-    log = upload(saved_up_log("all late", count, [{"credits": count, "flit": "p", "time": 1}], flit="p", time=0))
-    assert findings_of(log) == [("late", count + 1, count)]
+    events = [event("send", flit="p", time=0)] * count + [event("return", credits=count, flit="p", time=1)]
+    assert audited("all late", events, deadline=0) == [("late", count + 1, count)]
 
     count = 162_000
-    for revision, flit in [("too many", {}), ("too many of a flit", {"flit": "p"})]:
-        log = upload(saved_up_log(revision, count, [{"credits": count + 1, **flit}] * count, **flit))
-        assert findings_of(log) == [("leak", 1, count), ("refused_return", count + 1, count)]
+    for revision, flit in [("too many", None), ("too many of a flit", "p")]:
+        events = [event("send", flit=flit)] * count + [event("return", credits=count + 1, flit=flit)] * count
+        assert audited(revision, events) == [("leak", 1, count), ("refused_return", count + 1, count)]
 
 
 def check_widest():

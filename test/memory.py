@@ -8,23 +8,21 @@ import socket
 import time
 
 import service
-from service import call, encode, get, running, send, sign_up, upload
+from logs import MAX_BYTES, event, one_channel_log
+from service import call, encode, findings_of, get, running, send, sign_up, upload
 
 SENDS = 350_000
 
-
-def log_of(events, buffer=1_000_000):
-    """A log whose revision is left for `revisions` to fill in."""
-    channel = {"name": "a", "from": "x", "to": "x", "buffer": buffer}
-    return encode({"design": "nightly", "revision": "@@", "channels": [channel], "events": events})
+# The revision of a log that `revisions` has yet to number.
+UNNUMBERED = "@@"
 
 
 def named_sends(count):
-    return log_of([{"channel": "a", "event": "send", "flit": str(at)} for at in range(count)])
+    return one_channel_log(UNNUMBERED, [event("send", flit=str(at)) for at in range(count)])
 
 
 def refused_sends(count):
-    return log_of([{"channel": "a", "event": "send"}] * count, buffer=1)
+    return one_channel_log(UNNUMBERED, [event("send")] * count, buffer=1)
 
 
 def many_findings(count):
@@ -37,16 +35,21 @@ def many_findings(count):
         for step in steps
     ]
     channels = [{"name": name, "from": "x", "to": "x", "buffer": 1} for name in names]
-    return encode({"design": "nightly", "revision": "@@", "channels": channels, "events": events})
+    return encode({"design": "ring", "revision": UNNUMBERED, "channels": channels, "events": events})
 
 
 def padded(size):
     """This takes more memory to save than to audit."""
-    return log_of([]).ljust(size)
+    return one_channel_log(UNNUMBERED, []).ljust(size)
 
 
 def revisions(logs):
-    return [log.replace(b"@@", b"%02d" % at, 1) for at, log in enumerate(logs)]
+    """Gives each log its own revision, since a designer can't upload the same one twice.
+
+    Encoding every copy of a large log would be slow, so this patches the bytes. The number is as
+    wide as what it replaces, so a log that's at the limit on size stays within it.
+    """
+    return [log.replace(UNNUMBERED.encode(), b"%02d" % at, 1) for at, log in enumerate(logs)]
 
 
 def send_at_once(bodies):
@@ -76,8 +79,7 @@ def check_nightly_regression():
     sign_up("ann")
     for status, content in send_at_once(revisions([log] * 8)):
         assert status == 201, content
-        found = get(f"/logs/{json.loads(content)['id']}/findings")["items"]
-        assert [(f["kind"], f["event"], f["count"]) for f in found] == [("leak", 1, SENDS)]
+        assert findings_of(json.loads(content)) == [("leak", 1, SENDS)]
 
     sign_up("bo")
     for body in expect_saved_or_turned_away(revisions([log] * 32)):
@@ -99,7 +101,7 @@ def check_slow_sender(largest):
     sign_up("di")
     head = (
         f"POST /logs HTTP/1.1\r\nhost: localhost\r\nauthorization: Bearer {service.token}\r\n"
-        f"content-length: {16 << 20}\r\n\r\n"
+        f"content-length: {MAX_BYTES}\r\n\r\n"
     )
     with socket.create_connection(("127.0.0.1", int(os.environ["PORT"]))) as slow:
         slow.sendall(head.encode() + b" " * (1 << 20))
@@ -116,7 +118,7 @@ def check_no_room(largest):
     upload(revisions([named_sends(10)])[0])
 
 
-SHAPES = [(named_sends, SENDS), (refused_sends, 541_000), (many_findings, 5_000), (padded, 16 << 20)]
+SHAPES = [(named_sends, SENDS), (refused_sends, 541_000), (many_findings, 5_000), (padded, MAX_BYTES)]
 LARGEST = [shape(most) for shape, most in SHAPES]
 
 with running(STET_MEMORY="1GiB"):

@@ -44,6 +44,10 @@ def upload(body):
     return json.loads(call("POST", "/logs", body, 201))
 
 
+def findings_of(log):
+    return [(f["kind"], f["event"], f["count"]) for f in get(f"/logs/{log['id']}/findings")["items"]]
+
+
 def wait_until_up():
     for _ in range(600):
         try:
