@@ -1,12 +1,66 @@
 # Credit Flow Path Auditor
 
-An HTTP service for interconnect designers. Upload a log of credit events, and it replays each hop
-and flags credits that are lost or late, counters that don't add up, and cyclic waits. Engineers
-review the flagged logs, compare one revision's findings with the next's, and export them as CSV.
+This is an HTTP service that checks an interconnect's flow of credits. A sender spends a credit to
+send a flit over a virtual channel, and gets it back when the flit leaves the receiver's buffer. A
+designer uploads a log of those events, and the service replays it and flags credits that are lost
+or late, counters that don't add up, and channels that wait on each other in a cycle. Engineers can
+then review the findings, compare them from one revision to the next, and export them as CSV.
 
-## Running it
+## A first audit
 
-It keeps its data in Postgres 14 or later, and creates its own tables.
+Run `stet run` in this folder, which starts the server on a development database of its own. Once it
+says `ready 8080`, open another terminal in the same folder. These commands need curl 7.82 or later,
+and a database that's still empty.
+
+Sign up, and upload a log in which two channels each spend their only credit and then wait on each
+other. The replies on this page have line breaks added.
+
+```sh
+url=http://127.0.0.1:8080
+token=$(curl -s $url/signup --json '{"name": "ann", "password": "correct horse"}' | sed 's/.*"token":"\([^"]*\)".*/\1/')
+api() { curl -s -H "Authorization: Bearer $token" "$@"; echo; }
+
+api $url/logs --json @samples/deadlock.json
+```
+
+```json
+{"id":1,"owner":"ann","design":"pair","revision":"r1","uploaded_at":"2027-01-07T20:40:18.267638Z",
+ "event_count":4,"finding_count":3,"credits":{"total":2,"held":0,"in_flight":2,"pending":0}}
+```
+
+Ask for its three findings. Neither credit came back, and the channels are deadlocked from event 4.
+
+```sh
+api $url/logs/1/findings
+```
+
+```json
+{"items":[
+  {"kind":"leak","channels":["east"],"event":1,"count":1,"detail":"1 of 1 credit never came back."},
+  {"kind":"leak","channels":["west"],"event":2,"count":1,"detail":"1 of 1 credit never came back."},
+  {"kind":"cycle","channels":["east","west"],"event":4,
+   "detail":"Each channel starves for the credits of the next, and the last for the first's."}]}
+```
+
+In the next revision the channels drain, but a sender's counter misses its last credit. Upload that
+log, and export its findings.
+
+```sh
+api $url/logs --json @samples/drained.json > /dev/null
+api $url/logs/2/findings.csv
+```
+
+```csv
+design,revision,kind,channels,event,count,detail,time
+pair,r2,imbalance,east,8,,The log's 1 held plus 0 in flight isn't the buffer's 2.,
+```
+
+To compare the two, run `api $url/logs/2/comparison`. It lists the imbalance as `new`, and the two
+leaks and the cycle as `gone`.
+
+## Running it on your own database
+
+The server keeps its data in Postgres 14 or later, and creates its own tables.
 
     stet build
     DATABASE_URL=postgres://user:password@localhost/auditor tmp/main
@@ -29,21 +83,6 @@ limit. In a container, set `STET_MEMORY` to two thirds of the container's own li
 
 An upload may wait 30 s before its body is read, and then 30 s for its turn. If it can't wait any
 longer, or other requests leave it too little memory, it gets 503 and saves nothing. Send it again.
-
-## A first audit
-
-In the first revision two channels deadlock, and in the second they drain, but a sender misses its
-last credit.
-
-    url=http://127.0.0.1:8080
-    token=$(curl -s $url/signup --json '{"name": "ann", "password": "correct horse"}' | sed 's/.*"token":"\([^"]*\)".*/\1/')
-    api() { curl -s -H "Authorization: Bearer $token" "$@"; echo; }
-
-    api $url/logs --json @samples/deadlock.json
-    api $url/logs/1/findings
-    api $url/logs --json @samples/drained.json
-    api $url/logs/2/comparison
-    api $url/logs/1/findings.csv
 
 ## Logs
 
@@ -207,6 +246,13 @@ page. A bare `?` or a stray `&` is harmless, and a caller with no token gets 401
 
 ## What's proved, and what's tested
 
+The audit is proved for every log: credits always add up, each finding is true of the log as it's
+replayed, and none is missed. So is the way that a comparison sorts findings into new, gone and
+remaining. Everything around those two is only tested, including reading the JSON, saving and
+exporting findings, accounts, quotas and who may see a log.
+
+### What the replay assumes
+
 The proofs are about the log as it's replayed, which can differ from what the design did:
 
 - Counts are the replay's own. A logged `held` is checked against them, and never changes them.
@@ -214,7 +260,9 @@ The proofs are about the log as it's replayed, which can differ from what the de
   names, later credits can be called late though each was on time, and the loss can pass as pending.
 - A return of too many credits brings none back, so its channel can also show a leak or a cycle.
 
-Proved of the audit, for every log, from its parsed JSON to its report:
+### Proved
+
+These rules hold of the audit for every log, from its parsed JSON to its report:
 
 - A log is accepted exactly when all of these hold:
   - It has 1 to 5,000 channels with different names, and each event is on one of them.
@@ -248,33 +296,38 @@ Proved of the audit, for every log, from its parsed JSON to its report:
   its event's time if the log has times.
 - A report's totals of credits are the sums of its channels'.
 
-Proved of a comparison, for any two lists of findings:
+This holds of a comparison, for any two lists of findings:
 
 - A finding is `remaining` if both lists have its kind on the same channels, `new` if only the later
   one does, and `gone` if only the earlier does.
 
-Checked by the database at each commit, and not proved:
+### Checked by the database
+
+These rules aren't proved, but the database checks them at each commit:
 
 - A log's held and in-flight totals add up to its total, and no more are pending than are in flight.
 - A log's `finding_count`, which decides `?flagged=`, is the number of its saved findings. The
   program can't get around this check, but someone who edits the table `finding_tally` or truncates
   `finding` by hand can.
 
-Only tested:
+### Only tested
 
-- Parsing the JSON, which checks each name and each number's range, that an error gives its field's
-  own range, and the words and numbers in a finding's `detail`.
-- That the claims mean what the spec does. Audits of random networks are compared with a plain
-  model, which shares no logic with the code or its claims.
-- That a report is saved, paged, compared and exported as it was made, and which log is the previous
-  revision. These tests use a real Postgres, with races, crashes and lost replies for uploads.
-- Accounts, quotas, and who may read or change a log. The routes are also run with and without a
-  private log, and an outsider has to get the same replies. The one exception is that a new log's id
-  shows how many uploads came before it.
-- That no route at or under `/logs` ignores a query parameter.
-- The largest logs, alone and in a batch, with flits that come back in any order, and with returns
-  of many credits, which test/largest.py sends through the built server.
-- That uploads take turns in 1 GiB, and that one which finds no room gets 503 and saves nothing,
-  which test/memory.py tries on the built server.
-- That `/healthz` fails while the database is down or silent, and passes during uploads.
-- That a request's work doesn't grow with other designers' logs, which test/crowded.py measures.
+- The JSON is parsed correctly, with each name and each number's range checked, and an error gives
+  its field's own range.
+- A finding's `detail` has the right words and numbers.
+- The claims mean what the spec does. Audits of random networks are compared with a plain model,
+  which shares no logic with the code or its claims.
+- A report is saved, paged, compared and exported as it was made, and the right log is taken as the
+  previous revision. These tests use a real Postgres, with races, crashes and lost replies for
+  uploads.
+- Accounts and quotas work as described, and only the right people may read or change a log. The
+  routes are also run with and without a private log, and an outsider has to get the same replies.
+  The one exception is that a new log's id shows how many uploads came before it.
+- No route at or under `/logs` ignores a query parameter.
+- `/healthz` fails while the database is down or silent, and passes during uploads.
+- The built server takes the largest logs, alone and in a batch, with flits that come back in any
+  order and with returns of many credits (test/largest.py).
+- Uploads take turns in 1 GiB, and one that finds no room gets 503 and saves nothing
+  (test/memory.py).
+- A request's work doesn't grow with other designers' logs (test/crowded.py).
+- The first audit on this page gives the replies that are shown (test/first_audit.py).

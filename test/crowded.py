@@ -6,7 +6,7 @@ import subprocess
 import time
 
 from logs import event, one_channel_log
-from service import call, encode, running, sign_up, upload
+from service import call, encode, running, sign_up, skip, upload
 
 OTHER_LOGS = 20_000
 
@@ -53,9 +53,7 @@ def expect_little_work(method, path, body=None, status=200):
 
 
 if not shutil.which("psql"):
-    with open(os.environ["SKIP_FILE"], "w") as skip:
-        skip.write("psql isn't installed")
-    raise SystemExit(0)
+    skip("psql isn't installed")
 
 first, second, third = [one_channel_log(revision, [event("send")], buffer=1) for revision in ["r1", "r2", "r3"]]
 with running():

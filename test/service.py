@@ -10,6 +10,12 @@ import urllib.request
 token = None
 
 
+def skip(reason):
+    with open(os.environ["SKIP_FILE"], "w") as file:
+        file.write(reason)
+    raise SystemExit(0)
+
+
 def encode(value):
     return json.dumps(value, separators=(",", ":")).encode()
 
