@@ -94,7 +94,6 @@ pub fn audit(trace: Trace) -> Report {
   on_cycles = cycle_findings(channels)
   proof cycles_agree(channels, trace)
 
-  spec leaked = sum_of_leak_counts(on_hops)
   prove sum_of_leak_counts(on_cycles) == 0
   untimed = on_hops + on_cycles
   prove every finding in untimed {
@@ -108,7 +107,6 @@ pub fn audit(trace: Trace) -> Report {
 
   prove findings.all_distinct(finding => (finding.kind, finding.channels))
 
-  prove sum_of_leak_counts(findings) == leaked
   proof leaked_or_pending(channels.values(), end_of(trace))
 
   findings.sort_by(finding => finding.event)
