@@ -248,8 +248,8 @@ page. A bare `?` or a stray `&` is harmless, and a caller with no token gets 401
 
 The audit is proved for every log: credits always add up, each finding is true of the log as it's
 replayed, and none is missed. So is the way that a comparison sorts findings into new, gone and
-remaining. Everything around those two is only tested, including reading the JSON, saving and
-exporting findings, accounts, quotas and who may see a log.
+remaining. The rest is only tested. That includes how the JSON is read, a finding's words, how
+findings are saved and exported, accounts, quotas and who may see a log.
 
 ### What the replay assumes
 
